@@ -2,6 +2,7 @@
 import time { Date }
 import ./clock { ClockTime }
 import ./darkness { Night, Window }
+import ./rulebook { Rulebook }
 
 pub fn date(text: Str) -> Date { Date.parse(text) else panic("a test has a bad date") }
 
@@ -12,3 +13,7 @@ pub fn window(begins: Str, ends: Str) -> Window {
 }
 
 pub fn dark(begins: Str, ends: Str) -> Night { :dark(window(begins, ends)) }
+
+pub const rules_file: [u8] = embed "../example/rules.json"
+
+pub fn example_rules() -> Rulebook { Rulebook.parse(rules_file) }
