@@ -19,6 +19,10 @@ pub table Problem | message: Str {
   repeated        | "this place already has a row for that date"
 }
 
+pub Problem is Shown {
+  fn text(self) -> Text { @message }
+}
+
 // The nights of one place, by the day number of the evening that each one follows.
 type Table { nights: Map<Int, Night> }
   claim every day, night in @nights {

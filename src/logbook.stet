@@ -1,4 +1,5 @@
 // What the pilot has flown, and how much of it counts toward a need.
+import csv
 import time { Date, TimeOfDay }
 import ./calendar { is_recent }
 import ./clock
@@ -12,8 +13,10 @@ pub data Entry {
   place: Text,
   aircraft: Text,
   activity: Text,
-  count: Count = 1,
+  count: Count,
 }
+
+pub Entry is csv.Csv
 
 // The entries, newest first, and the tables that say which of them were at night.
 pub type Logbook { pub readonly entries: List<Entry>, pub readonly darkness: Darkness }

@@ -1,0 +1,61 @@
+// Reads the pilot's CSV files. Columns are found by name, and any others are ignored.
+import csv
+import time { Date }
+import ./clock { ClockTime }
+import ./darkness { Darkness, Night, Window }
+import ./logbook { Entry }
+import ./rulebook { Rulebook }
+
+// A row that's well formed, but can't be accepted.
+pub data BadRow { line: Int, message: Text }
+
+pub BadRow is Shown {
+  fn text(self) -> Text { "{@message}, on line {@line}" }
+}
+
+// Passes each row to `handle`, and adds the line's number to its failure.
+fn each_row<Row: csv.Csv + Owned, E: Shown>(text: Str, handle: fn(Row) fails E) {
+  var reader = csv.named_reader(text, ',')
+  reader.rename_columns(name => name.trim().lower_ascii())
+  while reader.next() {
+    // A spreadsheet writes an empty row as commas.
+    if reader.row.all(cell => cell.is_blank()) { continue }
+    row = reader.decode<Row>(csv.RecordOptions { trim_cells: true })
+    handle(row) catch e { fail BadRow { line: reader.line, message: "{e}" } }
+  }
+}
+
+// The columns are date, time, place, aircraft, activity and count.
+pub fn read_logbook(text: Str, book: Rulebook) -> List<Entry> {
+  var entries = List<Entry>()
+  each_row<Entry>(text, entry => {
+    book.check_aircraft(entry.aircraft)
+    book.check_activity(entry.activity)
+    entries.push(entry)
+  })
+
+  entries
+}
+
+data NightRow { place: Place, date: Date, begins: ClockTime?, ends: ClockTime? }
+  where (begins is none) == (ends is none), "give both begins and ends, or neither"
+
+type Place = Text where not it.is_empty(), "can't be blank"
+
+NightRow is csv.Csv
+
+// The columns are place, date, begins and ends. Both times are empty if it never gets dark.
+pub fn read_darkness(text: Str) -> Darkness {
+  var tables = Darkness.new()
+  each_row<NightRow>(text, row => {
+    night: Night = if row.begins is some(begins) and row.ends is some(ends) {
+      :dark(Window { begins, ends })
+    } else {
+      :light
+    }
+
+    tables.add(row.place, row.date, night)
+  })
+
+  tables
+}

@@ -1,0 +1,60 @@
+import ./samples { dark, date, example_rules, flown }
+
+const logbook_header = "date,time,place,aircraft,activity,count\n"
+const darkness_header = "place,date,begins,ends\n"
+
+fn logbook_error(text: Str) -> Text {
+  _ = read_logbook(text, example_rules()) catch e { return "{e}" }
+  "accepted"
+}
+
+fn darkness_error(text: Str) -> Text {
+  _ = read_darkness(text) catch e { return "{e}" }
+  "accepted"
+}
+
+test "a logbook may come from a spreadsheet, with columns of its own" {
+  text = "\u{feff}Date,Time,Place,Aircraft,Activity,Count,Remarks\r\n"
+    + "2027-05-21, 01:30, Bettles ,wheels,landing,3,\"moose, on runway\"\r\n"
+    + ",,,,,,\r\n"
+    + "2027-05-22,,,floats,flight review,1,\r\n"
+  expect read_logbook(text, example_rules()) == [
+    flown("2027-05-21 01:30", "Bettles", "wheels", "landing", 3),
+    flown("2027-05-22", "", "floats", "flight review"),
+  ]
+}
+
+test "a mistake in the logbook is reported with its line" {
+  expect logbook_error(logbook_header + "2027-05-21,,Bettles,float,landing,1")
+    == `"float" isn't in the rules' list of aircraft, on line 2`
+  expect logbook_error(logbook_header + "2027-05-21,,Bettles,floats,landings,1")
+    == `"landings" isn't in the rules' list of activities, on line 2`
+  expect logbook_error(logbook_header + "2027-02-30,,Bettles,floats,landing,1")
+    == "date: must be a date, such as 2026-01-02, on line 2"
+  expect logbook_error(logbook_header + "2027-02-03,,Bettles,floats,landing,0")
+    == "count: must be at least 1, on line 2"
+}
+
+test "a mistake in a darkness table is reported with its line" {
+  expect darkness_error(darkness_header + "Bettles,2027-05-20,2027-05-21 01:20,")
+    == "give both begins and ends, or neither, on line 2"
+  expect darkness_error(darkness_header + "Bettles,2027-05-20,01:20,02:20")
+    == "begins: must be a date and a time, such as 2027-05-20 01:15, on line 2"
+  expect darkness_error(darkness_header + "Bettles,2027-05-20,,\nBettles,2027-05-20,,")
+    == "this place already has a row for that date, on line 3"
+}
+
+test "misnamed columns aren't taken for nights with no darkness" {
+  expect darkness_error("place,date,start,end\nBettles,2027-05-20,,")
+    .starts_with("begins: there's no column with this name")
+}
+
+test "a darkness table tells a light night from one that wasn't supplied" {
+  tables = read_darkness(
+    darkness_header + "Bettles,2027-05-20,2027-05-21 01:20,2027-05-21 02:45\nBettles,2027-05-21,,\n"
+  )
+  day = date("2027-05-20").day_number()
+  expect tables.night("Bettles", day) == dark("2027-05-21 01:20", "2027-05-21 02:45")
+  expect tables.night("Bettles", day + 1) == :light
+  expect tables.night("Bettles", day + 2) is none
+}
