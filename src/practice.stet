@@ -1,0 +1,96 @@
+// The flying that it takes to meet a rule on a given day.
+import time { Date }
+import ./calendar { is_recent }
+import ./clock { ClockTime }
+import ./currency { Standing, is_met }
+import ./darkness { Window }
+import ./logbook { Entry, Logbook }
+import ./rulebook { Count, Need, Rule, Way }
+
+// `missing` more of what `need` asks for, to be flown from the start of `from` until `deadline`.
+pub data Task { need: Need, missing: Count, from: Date, deadline: ClockTime }
+
+// It's empty if anything flown by the deadline would be too old on the day that it's wanted for.
+pub fn Task.span(self) -> Window { Window { begins: clock.start_of(@from), ends: @deadline } }
+
+// Doing all the tasks of any one of `choices` meets `rule` on `target`.
+pub data Practice { rule: Rule, standing: Standing, target: Date, choices: List<List<Task>> }
+
+// The practice that keeps a rule met through `through`, or none if it needs none. By default that's
+// the first day on which it would fail. Each task is due before the rule lapses, if what's flown
+// that early would still count.
+pub fn to_keep(log: Logbook, rule: Rule, today: Date, through: Date? = none) -> Practice? {
+  require (through else today) >= today
+
+  claim if through is some(day) { (result is none) == is_met(log, rule, today, day) }
+  claim if result is some(plan) { is_enough(log, plan, today) and plan.rule == rule }
+  claim if result is some(plan) and through is some(day) { plan.target == day }
+
+  standing = currency.of_rule(log, rule, today)
+  target = through else (try first_failing_day(standing, today))
+  if standing.covers(target) { return none }
+
+  choices =
+    rule.any_of.map(way => tasks(log, way, today, target, from => due(standing, from, target)))
+  Practice { rule, standing, target, choices }
+}
+
+fn first_failing_day(standing: Standing, today: Date) -> Date? {
+  if standing is :current(last_day) { last_day.plus_days(1) } else { today }
+}
+
+fn due(standing: Standing, from: Date, target: Date) -> ClockTime {
+  clock.end_of(if standing is :current(last_day) and from <= last_day { last_day } else { target })
+}
+
+// A task for each need that the logbook won't meet on `target`.
+inline fn tasks(
+  log: Logbook,
+  way: Way,
+  today: Date,
+  target: Date,
+  deadline: pure fn(Date) -> ClockTime,
+) -> List<Task> {
+  way.all_of.filter_map(need => {
+    missing = try Count.of(log.missing(need, today, target))
+    from = max(today, need.within.first_day(target))
+    Task { need, missing, from, deadline: deadline(from) }
+  })
+}
+
+// A task asks for just what's missing on `target`, on dates that are to come and will count then.
+pub spec fn is_exact(log: Logbook, task: Task, today: Date, target: Date) -> Bool {
+  log.credit(task.need, today, target) + task.missing == task.need.count
+    and task.deadline <= clock.end_of(target)
+    and every day: Date {
+      (task.from <= day) == (today <= day and is_recent(task.need.within, day, target))
+    }
+}
+
+// Each way to meet the rule has its choice, in which every need is either met or has a task.
+pub spec fn is_enough(log: Logbook, plan: Practice, today: Date) -> Bool {
+  plan.choices.size == plan.rule.any_of.size and every at, way in plan.rule.any_of {
+    (every task in plan.choices[at] { is_exact(log, task, today, plan.target) })
+      and every need in way.all_of {
+        log.credit(need, today, plan.target) >= need.count
+          or any task in plan.choices[at] { task.need == need }
+      }
+  }
+}
+
+// Once a task is flown and logged, its need is met on the target day.
+pub proof fn flying_a_task_meets_its_need(
+  log: Logbook,
+  task: Task,
+  today: Date,
+  target: Date,
+  flown: Entry,
+  later: Logbook,
+) {
+  require is_exact(log, task, today, target), task.from <= flown.date <= target
+  require flown.suits(task.need, log.darkness), flown.count >= task.missing
+  require is_permutation(later.entries, log.entries + [flown]),
+    identical(later.darkness, log.darkness)
+
+  claim later.credit(task.need, flown.date, target) >= task.need.count
+}
