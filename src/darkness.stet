@@ -9,6 +9,13 @@ pub fn Window.has(self, moment: ClockTime) -> Bool { @begins <= moment < @ends }
 
 pub fn Window.minutes(self) -> Int { @ends.minutes - @begins.minutes }
 
+// The time that's in both windows. If there's none, its `minutes` is 0 or less.
+pub fn Window.overlap(self, other: Window) -> Window {
+  claim every moment: ClockTime { result.has(moment) == (@has(moment) and other.has(moment)) }
+
+  Window { begins: max(@begins, other.begins), ends: min(@ends, other.ends) }
+}
+
 // What a table says of one night. In a northern summer, it may never get dark.
 pub type Night = dark(Window) | light
 
@@ -91,4 +98,52 @@ pub fn Darkness.is_night(self, place: Str, moment: ClockTime) -> Bool {
   day = moment.day_number()
   (@night(place, day - 1) is some(:dark(morning)) and morning.has(moment))
     or (@night(place, day) is some(:dark(evening)) and evening.has(moment))
+}
+
+pub fn Darkness.places(self) -> List<Text> { @tables.keys() }
+
+// A place's night windows from the evening of `since` on, in no special order.
+pub fn Darkness.windows(self, place: Str, since: Date) -> List<Window> {
+  claim every window in result {
+    any day: Int {
+      day >= since.day_number() and @night(place, day) == :dark(window)
+    }
+  }
+
+  claim every day: Int {
+    if day >= since.day_number() and @night(place, day) is some(:dark(window)) {
+      result.has(window)
+    }
+  }
+
+  found = @tables.get(place) else return []
+  var windows = List<Window>()
+  for day, night in found.nights {
+    invariant every window in windows {
+      any evening: Int {
+        evening >= since.day_number() and @night(place, evening) == :dark(window)
+      }
+    }
+
+    invariant every evening: Int {
+      if evening >= since.day_number() and @night(place, evening) is some(:dark(window)) {
+        _rest.has(evening) or windows.has(window)
+      }
+    }
+
+    if day >= since.day_number() and night is :dark(window) { windows.push(window) }
+  }
+
+  windows
+}
+
+// Whether a place's table has a row for each of these nights, by their day numbers.
+pub fn Darkness.has_nights(self, place: Str, first: Int, last: Int) -> Bool {
+  claim result == every day in first..=last { @night(place, day) is not none }
+
+  for day in first..=last {
+    if @night(place, day) is none { return false }
+  }
+
+  true
 }

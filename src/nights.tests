@@ -1,0 +1,55 @@
+import ./rulebook { Need }
+import ./samples { dark, date, moment, window }
+
+// The rows are out of order on purpose.
+fn summer() -> Darkness {
+  var tables = Darkness.new()
+  tables.add("Bettles", date("2027-07-18"), dark("2027-07-19 01:50", "2027-07-19 02:20"))
+  tables.add("Bettles", date("2027-07-17"), dark("2027-07-18 02:00", "2027-07-18 02:15"))
+  tables.add("Bettles", date("2027-05-25"), dark("2027-05-26 01:45", "2027-05-26 02:15"))
+  tables.add("Bettles", date("2027-05-24"), dark("2027-05-24 23:40", "2027-05-25 02:25"))
+  tables.add("Bettles", date("2027-05-26"), dark("2027-05-27 01:46", "2027-05-27 02:15"))
+  tables.add("Bettles", date("2027-05-27"), :light)
+  tables
+}
+
+fn look(missing: Int, from: Str, deadline: Str, today: Str = "2027-05-24") -> Outlook {
+  need = Need { count: 3, of: ["landing"], on: ["wheels"], at_night: true, within: :days(90) }
+  task = Task { need, missing, from: date(from), deadline: moment(deadline) }
+  outlook(summer(), "Bettles", date(today), task, 10)
+}
+
+test "the last night is the last that has room for every circuit" {
+  expect look(3, "2027-05-24", "2027-05-28 00:00").chances == [
+    window("2027-05-24 23:40", "2027-05-25 02:25"),
+    window("2027-05-26 01:45", "2027-05-26 02:15"),
+  ]
+  expect look(2, "2027-05-24", "2027-05-28 00:00").chances.last()
+    == window("2027-05-27 01:46", "2027-05-27 02:15")
+}
+
+test "only the part of a night that's inside the task's dates counts" {
+  expect look(3, "2027-05-24", "2027-05-25 00:00").chances.is_empty()
+  expect look(2, "2027-05-24", "2027-05-25 00:00").chances
+    == [window("2027-05-24 23:40", "2027-05-25 00:00")]
+  expect look(3, "2027-05-25", "2027-05-26 00:00").chances
+    == [window("2027-05-25 00:00", "2027-05-25 02:25")]
+}
+
+test "last night isn't offered" {
+  expect look(3, "2027-05-25", "2027-05-26 00:00", today: "2027-05-25").chances.is_empty()
+}
+
+test "darkness returns when there's enough for the whole need" {
+  found = look(1, "2027-06-01", "2027-07-01 00:00")
+  expect found.chances.is_empty()
+  expect found.next == window("2027-07-19 01:50", "2027-07-19 02:20")
+}
+
+test "a gap in the table isn't taken for a lack of darkness" {
+  expect not look(3, "2027-05-24", "2027-05-28 00:00").has_gaps
+  expect look(3, "2027-05-24", "2027-05-28 00:01").has_gaps
+  expect look(3, "2027-05-24", "2027-05-28 00:00", today: "2027-05-01").has_gaps
+}
+
+expect look(Int.max_value(), "2027-05-24", "2027-05-28 00:00").chances.is_empty()
