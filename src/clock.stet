@@ -30,6 +30,11 @@ pub fn ClockTime.day_number(self) -> Int { @minutes.floor_div(minutes_a_day) }
 // The midnight that ends the calendar has no date of its own, and is 24:00 on the last one.
 pub fn ClockTime.date(self) -> Date { Date.from_day_number(min(@day_number(), 2_932_896)) }
 
+// The date of the minute before, so that a midnight belongs to the day that it ends.
+pub fn ClockTime.date_before(self) -> Date {
+  Date.from_day_number(max((@minutes - 1).floor_div(minutes_a_day), -719_528))
+}
+
 pub ClockTime is Shown {
   fn text(self) -> Text {
     minute = @minutes - start_of(@date()).minutes

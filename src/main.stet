@@ -4,23 +4,38 @@ import io
 import system
 import time { Date }
 import zone
+import ./darkness { Darkness }
 import ./logbook { Logbook }
-import ./report
+import ./nights { CircuitMinutes }
+import ./report { Circuits }
 import ./rulebook { Rulebook }
 import ./sheets
 
 // Shows when a pilot's privileges lapse, from her logbook, darkness tables and rules.
 data Options {
-  folder: cli.File,  // has rules.json, logbook.csv and darkness.csv
-  today: Date?,      // work as of this date, and not the machine's
+  folder: cli.File,              // has rules.json, logbook.csv and darkness.csv
+  today: Date?,                  // work as of this date, and not the machine's
+  at: List<Text>,                // look for darkness here, and not at every place that has a table
+  circuit: CircuitMinutes = 10,  // how long each night takeoff and landing takes
   command: Command,
 }
 
 type Command =
-  | calendar  // show the last day of each privilege
+  | calendar                   // show the last day of each privilege
+  | practice(PracticeOptions)  // list the practice that's needed, and the last nights for it
+
+data PracticeOptions {
+  through: Date?,  // stay current through this date, and not just past each rule's last day
+}
+
+PracticeOptions is cli.Cli { through as "--through DATE" }
 
 Options is cli.Cli {
-  folder as "FOLDER", today as "--today DATE", command as "COMMAND"
+  folder as "FOLDER",
+  today as "--today DATE",
+  at as "--at PLACE",
+  circuit as "--circuit MINUTES",
+  command as "COMMAND"
 }
 
 data BadInput { message: Text }
@@ -39,15 +54,35 @@ fn local_date() -> Date {
   here.to_local(Clock.now()).date
 }
 
+fn choose_circuits(options: Options, tables: Darkness) -> Circuits {
+  known = tables.places()
+  if options.at.first_where(place => not known.has(place)) is some(place) {
+    fail BadInput { message: "--at: there's no darkness table for {place}" }
+  }
+
+  Circuits {
+    places: if options.at.is_empty() { known } else { options.at },
+    minutes: options.circuit,
+  }
+}
+
 fn run(options: Options) -> Text {
   folder = options.folder.path()
   book = load("{folder}/rules.json", text => Rulebook.parse(text))
   entries = load("{folder}/logbook.csv", text => sheets.read_logbook(text, book))
   log = Logbook.new(entries, load("{folder}/darkness.csv", text => sheets.read_darkness(text)))
   today = options.today else local_date()
+  circuits = choose_circuits(options, log.darkness)
 
   match options.command {
     :calendar => report.calendar(log, book, today)
+    :practice(wanted) => {
+      if (wanted.through else today) < today {
+        fail BadInput { message: "--through can't be before today, {today}" }
+      }
+
+      report.practice_list(log, book, today, wanted.through, circuits)
+    }
   }
 }
 

@@ -45,6 +45,71 @@ test "the calendar shows each privilege's last day" with scenarios {
   })
 }
 
+test "practice comes most urgent first, with the last nights that are dark enough" with scenarios {
+  with_example(() => {
+    expect run_command("me practice --today 2027-05-15 --through 2027-08-20 --at Bettles").stdout
+      .contains("""
+        Water landings (insurer): current through 2027-06-28
+          To meet it on 2027-08-20:
+            5 x landing on floats: from 2027-07-06 through 2027-08-20
+            It may lapse in between, since what's flown by 2027-06-28 would be too old.
+
+        Landplane night landings (FAA): current through 2027-07-03
+          To meet it on 2027-08-20:
+            3 x takeoff at night on wheels or skis: from 2027-05-22 through 2027-07-03
+            3 x landing at night on wheels or skis: from 2027-05-22 through 2027-07-03
+              Last nights with enough darkness at Bettles:
+                2027-05-24 01:36 to 2027-05-24 02:29, which counts through 2027-08-22
+                2027-05-25 01:41 to 2027-05-25 02:24, which counts through 2027-08-23
+                2027-05-26 01:47 to 2027-05-26 02:19, which counts through 2027-08-24
+
+        Landplane landings (FAA): current through 2027-08-06
+        """)
+  })
+}
+
+test "in midsummer, practice says when the darkness returns" with scenarios {
+  with_example(() => {
+    expect run_command("me practice --today 2027-06-15 --through 2027-06-15 --circuit 12")
+      == CommandResult {
+        stdout: """
+          Seaplane night landings (FAA): NEVER HELD
+            To meet it on 2027-06-15:
+              3 x takeoff at night on floats: on 2027-06-15
+              3 x landing at night on floats: on 2027-06-15
+                Bettles has no night with enough darkness in that time.
+                  The next with room for 3 is 2027-07-18 01:54 to 2027-07-18 02:32.
+                Fairbanks has no night with enough darkness in that time.
+                  The next with room for 3 is 2027-07-02 01:37 to 2027-07-02 02:14.
+
+          Instrument experience (FAA): LAPSED after 2027-05-31
+            To meet it on 2027-06-15:
+              2 x approach on wheels, floats, skis or simulator: on 2027-06-15
+            or else:
+              1 x instrument check on wheels, floats, skis or simulator: on 2027-06-15
+
+          """,
+      }
+  })
+}
+
+test "practice says when the tables run out" with scenarios {
+  with_example(() => {
+    expect run_command("me practice --today 2027-09-01").stdout.contains("missing from its table")
+    write_file("me/darkness.csv", "place,date,begins,ends\n")
+    expect run_command("me practice --today 2027-09-01").stdout.contains("no darkness tables")
+  })
+}
+
+test "practice refuses a date that's past, and a place with no table" with scenarios {
+  with_example(() => {
+    expect run_command("me practice --today 2027-05-15 --through 2027-05-14")
+      == refusal("--through can't be before today, 2027-05-15")
+    expect run_command("me practice --at Nome")
+      == refusal("--at: there's no darkness table for Nome")
+  })
+}
+
 test "a file that's missing or wrong is named" with scenarios {
   with_example(() => {
     expect run_command("you calendar") == refusal("you/rules.json: no such file or folder")

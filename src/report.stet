@@ -1,9 +1,13 @@
 // Puts the library's answers into words for the command.
 import time { Date }
 import unicode
+import ./clock
 import ./currency { Standing }
+import ./darkness { Darkness, Window }
 import ./logbook { Logbook }
-import ./rulebook { Privilege, Rule, Rulebook }
+import ./nights { CircuitMinutes }
+import ./practice { Practice, Task }
+import ./rulebook { Names, Privilege, Rule, Rulebook }
 
 // A row for each privilege, with its last day and the rules that end it.
 pub fn calendar(log: Logbook, book: Rulebook, today: Date) -> Text {
@@ -32,3 +36,106 @@ fn describe(standing: Standing) -> Text {
 }
 
 fn title(rule: Rule) -> Text { "{rule.name} ({rule.source})" }
+
+// Where the pilot could do her night practice, and how long each circuit takes her.
+pub data Circuits { places: List<Text>, minutes: CircuitMinutes }
+
+// The practice for each rule that needs some, most urgent first.
+pub fn practice_list(
+  log: Logbook,
+  book: Rulebook,
+  today: Date,
+  through: Date?,
+  circuits: Circuits,
+) -> Text {
+  require (through else today) >= today
+
+  plans = book.rules.filter_map(rule => practice.to_keep(log, rule, today, through))
+  if plans.is_empty() { return "No practice is needed.\n" }
+
+  plans
+    .sorted_by(plan => days_left(plan.standing, today))
+    .map(plan => describe_practice(plan, log.darkness, today, circuits))
+    .join("\n")
+}
+
+// Today is one of them.
+fn days_left(standing: Standing, today: Date) -> Int {
+  if standing is :current(last_day) { last_day.day_number() - today.day_number() + 1 } else { 0 }
+}
+
+fn describe_practice(plan: Practice, tables: Darkness, today: Date, circuits: Circuits) -> Text {
+  var text = "{title(plan.rule)}: {describe(plan.standing)}\n  To meet it on {plan.target}:\n"
+  for at, tasks in plan.choices {
+    if at > 0 { text.add("  or else:\n") }
+    text.add(describe_tasks(tasks, tables, today, circuits))
+    if plan.standing is :current(last_day) and tasks.any(task => task.from > last_day) {
+      text.add("    It may lapse in between, since what's flown by {last_day} would be too old.\n")
+    }
+  }
+
+  text
+}
+
+// Takeoffs and landings usually have the same nights, which are then given once, after both.
+fn describe_tasks(tasks: [Task], tables: Darkness, today: Date, circuits: Circuits) -> Text {
+  offers = tasks.map(task => describe_nights(task, tables, today, circuits))
+  var text = Text()
+  for at, task in tasks {
+    text.add("    {describe_task(task)}\n")
+    if offers.get(at + 1) != offers[at] { text.add(offers[at]) }
+  }
+
+  text
+}
+
+fn describe_task(task: Task) -> Text {
+  light = if task.need.at_night { " at night" } else { "" }
+  last = task.deadline.date_before()
+  dates = if task.deadline != clock.end_of(last) {
+    "from {task.from} until {task.deadline}"
+  } else if task.from == last {
+    "on {last}"
+  } else {
+    "from {task.from} through {last}"
+  }
+
+  "{task.missing} x {either(task.need.of)}{light} on {either(task.need.on)}: {dates}"
+}
+
+fn either(words: Names) -> Text {
+  last = words.size - 1
+  if last == 0 { words[0] } else { "{words[..last].join(", ")} or {words[last]}" }
+}
+
+const nights_shown = 3
+
+fn describe_nights(task: Task, tables: Darkness, today: Date, circuits: Circuits) -> Text {
+  if not task.need.at_night { return "" }
+  if circuits.places.is_empty() { return "      There are no darkness tables.\n" }
+
+  var text = Text()
+  for place in circuits.places {
+    outlook = nights.outlook(tables, place, today, task, circuits.minutes)
+    if outlook.chances.is_empty() {
+      text.add("      {place} has no night with enough darkness in that time.\n")
+      if outlook.next is some(next) {
+        text.add("        The next with room for {task.need.count} is {describe_window(next)}.\n")
+      }
+    } else {
+      text.add("      Last nights with enough darkness at {place}:\n")
+      for chance in outlook.chances.last_items(nights_shown) {
+        last_day = task.need.within.last_day(chance.begins.date())
+        text.add("        {describe_window(chance)}, which counts through {last_day}\n")
+      }
+    }
+
+    if outlook.has_gaps {
+      text.add("        Some of those dates are missing from its table.\n")
+    }
+  }
+
+  text
+}
+
+fn describe_window(window: Window) -> Text { "{window.begins} to {window.ends}" }

@@ -23,6 +23,9 @@ example=$(dirname "$0")/../example
 expect_exit 0 "$PROGRAM" "$example" calendar --today 2027-05-15
 expect_text out 'skis with passengers at night    current through 2027-07-03'
 
+expect_exit 0 "$PROGRAM" "$example" practice --today 2027-05-15 --at Bettles
+expect_text out '2027-05-26 01:47 to 2027-05-26 02:19, which counts through 2027-08-24'
+
 # Without --today, the date is the local one. These two zones never share a date.
 for zone in AAA+12 BBB-13; do
   before=$(TZ=$zone date +%F)
