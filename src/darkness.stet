@@ -100,6 +100,21 @@ pub fn Darkness.is_night(self, place: Str, moment: ClockTime) -> Bool {
     or (@night(place, day) is some(:dark(evening)) and evening.has(moment))
 }
 
+// Whether it's night at any moment from `first` through `last`.
+pub fn Darkness.is_ever_night(self, place: Str, first: ClockTime, last: ClockTime) -> Bool {
+  claim result
+    == any moment: ClockTime { first <= moment <= last and @is_in_a_window(place, moment) }
+
+  for day in first.day_number() - 1..=last.day_number() {
+    if @night(place, day) is some(:dark(window)) {
+      moment = max(first, window.begins)
+      if moment <= last and window.has(moment) { return true }
+    }
+  }
+
+  false
+}
+
 pub fn Darkness.places(self) -> List<Text> { @tables.keys() }
 
 // A place's night windows from the evening of `since` on, in no special order.
