@@ -35,6 +35,25 @@ pub fn to_keep(log: Logbook, rule: Rule, today: Date, through: Date? = none) -> 
   Practice { rule, standing, target, choices }
 }
 
+// The practice, all of it before `deadline`, that meets a rule from then through `target`.
+pub fn before(
+  log: Logbook,
+  rule: Rule,
+  today: Date,
+  deadline: ClockTime,
+  target: Date,
+) -> Practice {
+  require deadline <= clock.end_of(target)
+
+  claim is_enough(log, result, today) and result.rule == rule and result.target == target
+  claim every choice in result.choices {
+    every task in choice { task.deadline == deadline }
+  }
+
+  choices = rule.any_of.map(way => tasks(log, way, today, target, _ => deadline))
+  Practice { rule, standing: currency.of_rule(log, rule, today), target, choices }
+}
+
 fn first_failing_day(standing: Standing, today: Date) -> Date? {
   if standing is :current(last_day) { last_day.plus_days(1) } else { today }
 }

@@ -4,6 +4,7 @@ import ./clock { ClockTime }
 import ./currency { Standing, is_met }
 import ./darkness { Darkness }
 import ./logbook { Logbook }
+import ./practice { Practice, is_enough }
 import ./rulebook { Condition, Privilege, Rule, Rulebook }
 
 pub data Leg {
@@ -157,5 +158,34 @@ fn light_of(leg: Leg, tables: Darkness) -> Light {
     :day
   } else {
     :unknown
+  }
+}
+
+// For each rule that the trip fails, the practice to fly before the first leg that fails it, and
+// that lasts through the last such leg.
+pub fn practice_for(verdict: Verdict, log: Logbook, book: Rulebook, today: Date) -> List<Practice> {
+  claim every plan in result { is_enough(log, plan, today) }
+  claim every rule in book.rules {
+    every each in verdict.legs {
+      if each.is_barred_by(rule) {
+        any plan in result { plan.rule == rule and is_in_time(plan, each.leg) }
+      }
+    }
+  }
+
+  book.rules.filter_map(rule => {
+    barred = verdict.legs.filter(each => each.is_barred_by(rule))
+    deadline = try barred.map(each => each.leg.departs).min()
+    last_arrival = try barred.map(each => each.leg.arrives).max()
+    practice.before(log, rule, today, deadline, last_arrival.date())
+  })
+}
+
+pub fn LegVerdict.is_barred_by(self, rule: Rule) -> Bool { @unmet.any(each => each.rule == rule) }
+
+// The practice is due before the leg departs, and lasts until it has arrived.
+pub spec fn is_in_time(plan: Practice, leg: Leg) -> Bool {
+  leg.arrives.date() <= plan.target and every choice in plan.choices {
+    every task in choice { task.deadline <= leg.departs }
   }
 }

@@ -88,3 +88,18 @@ test "a trip that can't be judged is refused, and isn't called covered" {
     == :in_the_past(1)
   expect problem([noon], sample_log([flown("2027-07-30 12:00", "", "wheels", "landing")])) is none
 }
+
+test "a trip's practice is due before the first leg that needs it, and lasts through the last" {
+  legs = [
+    leg("Bettles", "07-30 12:00", "Bettles", "07-30 13:00"),
+    leg("Bettles", "11-01 12:00", "Bettles", "11-01 13:00"),
+    leg("Bettles", "08-05 09:30", "Bettles", "08-05 13:00"),
+  ]
+  plans = practice_for(judge(legs), sample_log(), example_rules(), date("2027-07-30"))
+  expect plans.map(plan => plan.rule.name) == ["Landplane landings", "Landplane night landings"]
+  for plan in plans {
+    expect plan.choices.flat_map(
+      tasks => tasks.map(task => "{task.missing} {task.from} {task.deadline}")
+    ) == ["3 2027-08-03 2027-08-05 09:30", "3 2027-08-03 2027-08-05 09:30"]
+  }
+}
