@@ -10,6 +10,7 @@ import ./nights { CircuitMinutes }
 import ./report { Circuits }
 import ./rulebook { Rulebook }
 import ./sheets
+import ./trip
 
 // Shows when a pilot's privileges lapse, from her logbook, darkness tables and rules.
 data Options {
@@ -21,11 +22,12 @@ data Options {
 }
 
 type Command =
-  | calendar                   // show the last day of each privilege
+  | calendar  // show the last day of each privilege
   | practice(PracticeOptions)  // list the practice that's needed, and the last nights for it
+  | trip(file: cli.File)  // say whether the legs in a CSV file are covered, and exit with 1 if not
 
 data PracticeOptions {
-  through: Date?,  // stay current through this date, and not just past each rule's last day
+  through: Date?,  // meet the rules on this date, and not just on the day that each would lapse
 }
 
 PracticeOptions is cli.Cli { through as "--through DATE" }
@@ -66,7 +68,9 @@ fn choose_circuits(options: Options, tables: Darkness) -> Circuits {
   }
 }
 
-fn run(options: Options) -> Text {
+data Reply { text: Text, exit_code: u8 = 0 }
+
+fn run(options: Options) -> Reply {
   folder = options.folder.path()
   book = load("{folder}/rules.json", text => Rulebook.parse(text))
   entries = load("{folder}/logbook.csv", text => sheets.read_logbook(text, book))
@@ -75,26 +79,34 @@ fn run(options: Options) -> Text {
   circuits = choose_circuits(options, log.darkness)
 
   match options.command {
-    :calendar => report.calendar(log, book, today)
+    :calendar => Reply { text: report.calendar(log, book, today) }
     :practice(wanted) => {
       if (wanted.through else today) < today {
         fail BadInput { message: "--through can't be before today, {today}" }
       }
 
-      report.practice_list(log, book, today, wanted.through, circuits)
+      Reply { text: report.practice_list(log, book, today, wanted.through, circuits) }
+    }
+    :trip(file) => {
+      verdict =
+        load(file.path(), text => trip.review(log, book, sheets.read_trip(text, book), today))
+      Reply {
+        text: report.trip_verdict(verdict, log, book, today, circuits),
+        exit_code: if verdict.is_covered() { 0 } else { 1 },
+      }
     }
   }
 }
 
 fn main() -> u8 {
   options = cli.read<Options>("currency") catch e { return cli.report(e) }
-  output = run(options) catch e {
+  reply = run(options) catch e {
     return io.report(2, "currency: {system.unquoted_line(e.message)}")
   }
 
-  io.with_stdout(add => add(output)) catch e {
+  io.with_stdout(add => add(reply.text)) catch e {
     return io.report(3, "currency: output was lost: {e}")
   }
 
-  0
+  reply.exit_code
 }

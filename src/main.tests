@@ -4,6 +4,7 @@ import ./samples { rules_file }
 
 const logbook_file: [u8] = embed "../example/logbook.csv"
 const darkness_file: [u8] = embed "../example/darkness.csv"
+const trip_file: [u8] = embed "../example/trip.csv"
 
 fn with_example(scene: fn()) {
   scenarios.run(
@@ -13,6 +14,7 @@ fn with_example(scene: fn()) {
       ("me/rules.json", rules_file),
       ("me/logbook.csv", logbook_file),
       ("me/darkness.csv", darkness_file),
+      ("trip.csv", trip_file),
     ],
     scene,
   )
@@ -107,6 +109,68 @@ test "practice refuses a date that's past, and a place with no table" with scena
       == refusal("--through can't be before today, 2027-05-15")
     expect run_command("me practice --at Nome")
       == refusal("--at: there's no darkness table for Nome")
+  })
+}
+
+fn write_trip(rows: Str) {
+  write_file("trip.csv", "aircraft,from,departs,to,arrives,passengers,instruments\n{rows}")
+}
+
+test "a trip that isn't covered exits with 1, and lists the practice for it" with scenarios {
+  with_example(() => {
+    expect run_command("me trip trip.csv --today 2027-05-15 --at Bettles") == CommandResult {
+      exit_code: 1,
+      stdout: """
+        Leg 1: Fairbanks 2027-08-05 14:00 to Bettles 2027-08-05 15:30
+          wheels with passengers: covered
+        Leg 2: Bettles 2027-08-05 22:30 to Fairbanks 2027-08-06 00:10
+          wheels with passengers at night: NOT COVERED
+          Landplane night landings (FAA): current through 2027-07-03
+
+        The trip is NOT COVERED. It needs this practice:
+
+        Landplane night landings (FAA): current through 2027-07-03
+          To meet it on 2027-08-06:
+            3 x takeoff at night on wheels or skis: from 2027-05-15 until 2027-08-05 22:30
+            3 x landing at night on wheels or skis: from 2027-05-15 until 2027-08-05 22:30
+              Last nights with enough darkness at Bettles:
+                2027-08-03 00:37 to 2027-08-03 03:48, which counts through 2027-11-01
+                2027-08-04 00:33 to 2027-08-04 03:52, which counts through 2027-11-02
+                2027-08-05 00:29 to 2027-08-05 03:57, which counts through 2027-11-03
+
+        """,
+    }
+  })
+}
+
+test "a covered trip exits with 0, and says where it lacks a darkness table" with scenarios {
+  with_example(() => {
+    write_trip("skis,Bettles,2027-05-20 09:00,Wild Lake,2027-05-20 09:40,yes,yes")
+    expect run_command("me trip trip.csv --today 2027-05-15") == CommandResult {
+      stdout: """
+        Leg 1: Bettles 2027-05-20 09:00 to Wild Lake 2027-05-20 09:40
+          skis with passengers at night on instruments: covered
+          It's judged as night, since a darkness table lacks its date or the day before.
+
+        The trip is covered.
+
+        """,
+    }
+
+    expect run_command("me trip trip.csv --today 2027-05-21")
+      == refusal("trip.csv: leg 1 departs before today, or before a flight logged today")
+  })
+}
+
+test "no practice is offered that would expire during a long trip" with scenarios {
+  with_example(() => {
+    write_trip(
+      "floats,Bettles,2027-07-01 09:00,Bettles,2027-07-01 10:00,yes,no\n"
+        + "floats,Bettles,2027-08-20 09:00,Bettles,2027-08-20 10:00,yes,no\n"
+    )
+    expect run_command("me trip trip.csv --today 2027-05-15").stdout.contains(
+      "5 x landing on floats: there's no time before 2027-07-01 09:00 at which it would count"
+    )
   })
 }
 

@@ -8,6 +8,7 @@ import ./logbook { Logbook }
 import ./nights { CircuitMinutes }
 import ./practice { Practice, Task }
 import ./rulebook { Names, Privilege, Rule, Rulebook }
+import ./trip { LegVerdict, Verdict }
 
 // A row for each privilege, with its last day and the rules that end it.
 pub fn calendar(log: Logbook, book: Rulebook, today: Date) -> Text {
@@ -92,7 +93,9 @@ fn describe_tasks(tasks: [Task], tables: Darkness, today: Date, circuits: Circui
 fn describe_task(task: Task) -> Text {
   light = if task.need.at_night { " at night" } else { "" }
   last = task.deadline.date_before()
-  dates = if task.deadline != clock.end_of(last) {
+  dates = if task.span().minutes() <= 0 {
+    "there's no time before {task.deadline} at which it would count"
+  } else if task.deadline != clock.end_of(last) {
     "from {task.from} until {task.deadline}"
   } else if task.from == last {
     "on {last}"
@@ -139,3 +142,38 @@ fn describe_nights(task: Task, tables: Darkness, today: Date, circuits: Circuits
 }
 
 fn describe_window(window: Window) -> Text { "{window.begins} to {window.ends}" }
+
+// Each leg with the rules that it fails, and then the practice that would cover the trip.
+pub fn trip_verdict(
+  verdict: Verdict,
+  log: Logbook,
+  book: Rulebook,
+  today: Date,
+  circuits: Circuits,
+) -> Text {
+  var text = Text()
+  for at, leg in verdict.legs { text.add("Leg {at + 1}: {describe_leg(leg)}") }
+  if verdict.is_covered() { return text + "\nThe trip is covered.\n" }
+
+  text.add("\nThe trip is NOT COVERED. It needs this practice:\n")
+  for plan in trip.practice_for(verdict, log, book, today) {
+    text.add("\n{describe_practice(plan, log.darkness, today, circuits)}")
+  }
+
+  text
+}
+
+fn describe_leg(verdict: LegVerdict) -> Text {
+  leg = verdict.leg
+  answer = if verdict.unmet.is_empty() { "covered" } else { "NOT COVERED" }
+  var text = "{leg.from} {leg.departs} to {leg.to} {leg.arrives}\n  {verdict.privilege}: {answer}\n"
+  if verdict.light == :unknown {
+    text.add("  It's judged as night, since a darkness table lacks its date or the day before.\n")
+  }
+
+  for each in verdict.unmet {
+    text.add("  {title(each.rule)}: {describe(each.standing)}\n")
+  }
+
+  text
+}

@@ -5,6 +5,7 @@ import ./clock { ClockTime }
 import ./darkness { Darkness, Night, Window }
 import ./logbook { Entry }
 import ./rulebook { Rulebook }
+import ./trip { Leg }
 
 // A row that's well formed, but can't be accepted.
 pub data BadRow { line: Int, message: Text }
@@ -58,4 +59,38 @@ pub fn read_darkness(text: Str) -> Darkness {
   })
 
   tables
+}
+
+data LegRow {
+  aircraft: Text,
+  from: Place,
+  departs: ClockTime,
+  to: Place,
+  arrives: ClockTime,
+  passengers: Answer,
+  instruments: Answer,
+} where departs <= arrives, "a leg can't arrive before it departs"
+
+// A blank isn't taken for "no", since that would switch rules off.
+type Answer = yes | no
+
+LegRow is csv.Csv
+
+// The columns are aircraft, from, departs, to, arrives, passengers and instruments.
+pub fn read_trip(text: Str, book: Rulebook) -> List<Leg> {
+  var legs = List<Leg>()
+  each_row<LegRow>(text, row => {
+    book.check_aircraft(row.aircraft)
+    legs.push(Leg {
+      aircraft: row.aircraft,
+      from: row.from,
+      departs: row.departs,
+      to: row.to,
+      arrives: row.arrives,
+      passengers: row.passengers == :yes,
+      instruments: row.instruments == :yes,
+    })
+  })
+
+  legs
 }

@@ -58,3 +58,20 @@ test "a darkness table tells a light night from one that wasn't supplied" {
   expect tables.night("Bettles", day + 1) == :light
   expect tables.night("Bettles", day + 2) is none
 }
+
+fn trip_error(text: Str) -> Text {
+  _ = read_trip(text, example_rules()) catch e { return "{e}" }
+  "accepted"
+}
+
+test "a leg has to say whether it carries passengers, and can't go back in time" {
+  columns = "aircraft,from,departs,to,arrives"
+  header = "{columns},passengers,instruments\n"
+  route = "skis,Bettles,2027-05-20 09:00,Bettles,2027-05-20 10:00"
+  expect trip_error("{header}{route},yes,no") == "accepted"
+  expect trip_error("{header}{route},,no")
+    == "passengers: is empty, but must be one of the allowed values (yes, no), on line 2"
+  expect trip_error("{columns},pasengers,instruments\n{route},yes,no").contains("passengers")
+  expect trip_error("{header}skis,Bettles,2027-05-20 23:00,Bettles,2027-05-20 01:00,yes,no")
+    == "a leg can't arrive before it departs, on line 2"
+}
