@@ -56,6 +56,12 @@ fn Entry.is_at_night(self, darkness: Darkness) -> Bool {
   @time is some(time_of_day) and darkness.is_night(@place, clock.at(@date, time_of_day))
 }
 
+// Whether an entry may have been at night, but the table that would show it wasn't supplied.
+pub fn Entry.lacks_a_table(self, darkness: Darkness) -> Bool {
+  day = @date.day_number()
+  @time is not none and not @is_at_night(darkness) and not darkness.has_nights(@place, day - 1, day)
+}
+
 // What an entry adds toward a need on `day`, if the pilot doesn't fly after `as_of`.
 pub spec fn worth(entry: Entry, need: Need, darkness: Darkness, as_of: Date, day: Date) -> Int {
   if entry.date <= as_of

@@ -42,8 +42,17 @@ test "the calendar shows each privilege's last day" with scenarios {
         skis with passengers at night    current through 2027-07-03  Landplane night landings (FAA)
         skis on instruments              LAPSED after 2027-05-31     Instrument experience (FAA)
 
+        Not counted as night: 1 entry with a time but no darkness table (latest: 2027-04-21 Wild Lake).
+
         """,
     }
+  })
+}
+
+test "the calendar says when entries are dated after today" with scenarios {
+  with_example(() => {
+    expect run_command("me calendar --today 2027-04-20").stdout
+      .ends_with("\n\nNot counted: 5 entries dated after today.\n")
   })
 }
 

@@ -20,7 +20,26 @@ pub fn calendar(log: Logbook, book: Rulebook, today: Date) -> Text {
     rows.push(["{privilege}", describe(standing), limits.map(rule => title(rule)).join(", ")])
   }
 
-  unicode.format_table(rows, [])
+  unicode.format_table(rows, []) + describe_uncounted(log, today)
+}
+
+// The entries that the pilot may think were counted, but weren't.
+fn describe_uncounted(log: Logbook, today: Date) -> Text {
+  var text = Text()
+  ahead = log.entries.count(entry => entry.date > today)
+  if ahead > 0 {
+    text.add("Not counted: {ahead.with_noun("entry", "entries")} dated after today.\n")
+  }
+
+  unjudged = log.entries.filter(entry => entry.date <= today and entry.lacks_a_table(log.darkness))
+  if unjudged.first() is some(latest) {
+    text.add(
+      "Not counted as night: {unjudged.size.with_noun("entry", "entries")} with a time but no"
+    )
+    text.add(" darkness table (latest: {latest.date} {latest.place}).\n")
+  }
+
+  if text.is_empty() { text } else { "\n{text}" }
 }
 
 // Whether a rule is one of those that end a privilege, or that keep it from holding now.
