@@ -63,7 +63,7 @@ fn choose_circuits(options: Options, tables: Darkness) -> Circuits {
   }
 
   Circuits {
-    places: if options.at.is_empty() { known } else { options.at },
+    places: if options.at.is_empty() { known } else { Set.of(options.at).keys() },
     minutes: options.circuit,
   }
 }

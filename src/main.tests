@@ -112,6 +112,17 @@ test "practice says when the tables run out" with scenarios {
   })
 }
 
+test "practice says when none is needed" with scenarios {
+  with_example(() => {
+    write_file(
+      "me/rules.json",
+      rules_file.replace(`"count": 3`, `"count": 1`).replace(`"at_night": true,`, ""),
+    )
+    expect run_command("me practice --today 2027-05-15 --through 2027-05-31")
+      == CommandResult { stdout: "No practice is needed.\n" }
+  })
+}
+
 test "practice refuses a date that's past, and a place with no table" with scenarios {
   with_example(() => {
     expect run_command("me practice --today 2027-05-15 --through 2027-05-14")
@@ -127,28 +138,29 @@ fn write_trip(rows: Str) {
 
 test "a trip that isn't covered exits with 1, and lists the practice for it" with scenarios {
   with_example(() => {
-    expect run_command("me trip trip.csv --today 2027-05-15 --at Bettles") == CommandResult {
-      exit_code: 1,
-      stdout: """
-        Leg 1: Fairbanks 2027-08-05 14:00 to Bettles 2027-08-05 15:30
-          wheels with passengers: covered
-        Leg 2: Bettles 2027-08-05 22:30 to Fairbanks 2027-08-06 00:10
-          wheels with passengers at night: NOT COVERED
+    expect run_command("me trip trip.csv --today 2027-05-15 --at Bettles --at Bettles")
+      == CommandResult {
+        exit_code: 1,
+        stdout: """
+          Leg 1: Fairbanks 2027-08-05 14:00 to Bettles 2027-08-05 15:30
+            wheels with passengers: covered
+          Leg 2: Bettles 2027-08-05 22:30 to Fairbanks 2027-08-06 00:10
+            wheels with passengers at night: NOT COVERED
+            Landplane night landings (FAA): current through 2027-07-03
+
+          The trip is NOT COVERED. It needs this practice:
+
           Landplane night landings (FAA): current through 2027-07-03
+            To meet it on 2027-08-06:
+              3 x takeoff at night on wheels or skis: from 2027-05-15 until 2027-08-05 22:30
+              3 x landing at night on wheels or skis: from 2027-05-15 until 2027-08-05 22:30
+                Last nights with enough darkness at Bettles:
+                  2027-08-03 00:37 to 2027-08-03 03:48, which counts through 2027-11-01
+                  2027-08-04 00:33 to 2027-08-04 03:52, which counts through 2027-11-02
+                  2027-08-05 00:29 to 2027-08-05 03:57, which counts through 2027-11-03
 
-        The trip is NOT COVERED. It needs this practice:
-
-        Landplane night landings (FAA): current through 2027-07-03
-          To meet it on 2027-08-06:
-            3 x takeoff at night on wheels or skis: from 2027-05-15 until 2027-08-05 22:30
-            3 x landing at night on wheels or skis: from 2027-05-15 until 2027-08-05 22:30
-              Last nights with enough darkness at Bettles:
-                2027-08-03 00:37 to 2027-08-03 03:48, which counts through 2027-11-01
-                2027-08-04 00:33 to 2027-08-04 03:52, which counts through 2027-11-02
-                2027-08-05 00:29 to 2027-08-05 03:57, which counts through 2027-11-03
-
-        """,
-    }
+          """,
+      }
   })
 }
 
@@ -168,6 +180,16 @@ test "a covered trip exits with 0, and says where it lacks a darkness table" wit
 
     expect run_command("me trip trip.csv --today 2027-05-21")
       == refusal("trip.csv: leg 1 departs before today, or before a flight logged today")
+  })
+}
+
+test "a trip that's empty, or that no rule governs, is refused" with scenarios {
+  with_example(() => {
+    write_trip("")
+    expect run_command("me trip trip.csv") == refusal("trip.csv: the trip has no legs")
+    write_trip("simulator,Bettles,2027-05-20 09:00,Bettles,2027-05-20 09:40,no,yes")
+    expect run_command("me trip trip.csv --today 2027-05-15")
+      == refusal("trip.csv: no rule governs the aircraft of leg 1")
   })
 }
 
