@@ -64,21 +64,29 @@ pub spec fn applies(rule: Rule, leg: Leg, tables: Darkness) -> Bool {
       and is_surely_light(tables, leg.to, leg))
 }
 
-// What it means for a leg to be covered: each rule that applies is met on each of its dates.
-pub spec fn is_covered(log: Logbook, book: Rulebook, leg: Leg, today: Date) -> Bool {
-  every rule in book.rules {
-    if applies(rule, leg, log.darkness) {
-      every day: Date {
-        if leg.departs.date() <= day <= leg.arrives.date() { is_met(log, rule, today, day) }
-      }
-    }
+// What it means for a rule to allow a leg: if it applies, it's met on each of the leg's dates.
+pub spec fn allows(log: Logbook, rule: Rule, leg: Leg, today: Date) -> Bool {
+  not applies(rule, leg, log.darkness) or every day: Date {
+    if leg.departs.date() <= day <= leg.arrives.date() { is_met(log, rule, today, day) }
   }
+}
+
+pub spec fn is_covered(log: Logbook, book: Rulebook, leg: Leg, today: Date) -> Bool {
+  every rule in book.rules { allows(log, rule, leg, today) }
 }
 
 // The trip's own takeoffs and landings count for nothing, since any of them may not be flown.
 pub fn review(log: Logbook, book: Rulebook, legs: [Leg], today: Date) -> Verdict fails Problem {
   claim if succeeds {
     result.is_covered() == every leg in legs { is_covered(log, book, leg, today) }
+  }
+
+  claim if succeeds {
+    result.legs.size == legs.size and every at, each in result.legs {
+      each.leg == legs[at] and every rule in book.rules {
+        each.is_barred_by(rule) == not allows(log, rule, legs[at], today)
+      }
+    }
   }
 
   claim fails
@@ -117,6 +125,14 @@ fn last_logged(log: Logbook, today: Date) -> ClockTime {
 fn review_leg(leg: Leg, standings: [RuleStanding], tables: Darkness) -> LegVerdict {
   claim result.unmet.is_empty() == every each in standings {
     if applies(each.rule, leg, tables) { each.standing.covers(leg.arrives.date()) }
+  }
+
+  claim result.leg == leg
+  claim every each: RuleStanding {
+    result.unmet.has(each)
+      == (standings.has(each)
+        and applies(each.rule, leg, tables)
+        and not each.standing.covers(leg.arrives.date()))
   }
 
   light = light_of(leg, tables)
