@@ -18,3 +18,29 @@
 4. I'm never told that a trip is covered when a rule that governs one of its legs has lapsed.
 5. If I fly the practice that I'm given, on the dates that I'm given, it's enough.
 6. A night that I'm offered for practice is dark for long enough, and no later one would do.
+
+## Other rules
+- There are no time zones or clock changes. A window that spans a clock change is measured as it's
+  written, so it may be an hour out.
+- A night window includes the minute at which it begins, and not the one at which it ends.
+- A darkness row is refused if it's repeated, ends before it begins, lasts over 24 hours, or doesn't
+  fall on its date or the next.
+- Places match by their exact spelling. An entry at a place or on a date with no table isn't night.
+- An entry's one time stands for its whole count. Landings on both sides of dusk need two rows.
+- A night entry also counts toward a need that doesn't ask for night.
+- An entry dated after today isn't counted.
+- Calendar months run to the end of the last month: a check on 14 November lasts 6 calendar months
+  through 31 May. Plain "months" is refused. A period that runs past 9999 ends on 9999-12-31.
+- A privilege is an aircraft kind with the conditions that one of its rules names. It needs every
+  rule for that kind whose conditions it has, whether the regulator's or the insurer's.
+- Without `--through`, practice is the least that meets a rule on the day that it would lapse, or
+  today if it has. It's listed most urgent first.
+- Practice is due by the rule's last day, unless what's flown that early would be too old on the
+  target date. Then it's due by the target date, with a warning that the rule may lapse in between.
+- Nights for practice are offered from this evening on, so not in the small hours of today. Takeoffs
+  and landings share a circuit, so each has to fit the night by itself.
+- A leg is at night if it's dark at either end at any time from its departure through its arrival.
+  To be by day, both ends need rows for its dates and the day before.
+- A trip's own legs give no experience.
+- A trip is refused if it has no legs, if a leg departs before today or before an entry logged
+  today, or if no rule governs a leg's aircraft.
