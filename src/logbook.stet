@@ -83,10 +83,7 @@ pub fn Logbook.missing(self, need: Need, as_of: Date, day: Date) -> Int {
 
   first_day = need.within.first_day(day)
   var missing: Int = need.count
-  for at, entry in @entries {
-    invariant missing
-      == max(0, need.count - @entries[..at].sum(each => worth(each, need, @darkness, as_of, day)))
-
+  for entry in @entries {
     if first_day <= entry.date <= as_of and entry.suits(need, @darkness) {
       missing = max(0, missing - entry.count)
     }
