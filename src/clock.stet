@@ -1,5 +1,6 @@
 // Times on the pilot's clock. There are no time zones: all of her files keep the same clock.
 import time { Date, TimeOfDay }
+import ./calendar
 
 pub const minutes_a_day = 1440
 
@@ -12,26 +13,48 @@ pub data ClockTime { minutes: Minutes }
 pub ClockTime is Ordered
 
 pub fn start_of(date: Date) -> ClockTime {
+  claim result.minutes * 60_000 == date.start_of_day().ms()
+
   ClockTime { minutes: date.day_number() * minutes_a_day }
 }
 
 // The midnight that ends `date`.
 pub fn end_of(date: Date) -> ClockTime {
+  claim result.minutes == start_of(date).minutes + 24 * 60
+
   ClockTime { minutes: (date.day_number() + 1) * minutes_a_day }
 }
 
 // Seconds are dropped.
 pub fn at(date: Date, time_of_day: TimeOfDay) -> ClockTime {
+  // It's the minute in which std puts that time, so rounding never moves a landing into a window.
+  claim result.minutes * 60_000 <= date.at(time_of_day).ms() < (result.minutes + 1) * 60_000
+  claim result.date() == date
+
   ClockTime { minutes: start_of(date).minutes + time_of_day.hour * 60 + time_of_day.minute }
 }
 
-pub fn ClockTime.day_number(self) -> Int { @minutes.floor_div(minutes_a_day) }
+pub fn ClockTime.day_number(self) -> Int {
+  claim every day: Date {
+    (result == day.day_number()) == (start_of(day) <= self < end_of(day))
+  }
+
+  @minutes.floor_div(minutes_a_day)
+}
 
 // The midnight that ends the calendar has no date of its own, and is 24:00 on the last one.
-pub fn ClockTime.date(self) -> Date { Date.from_day_number(min(@day_number(), 2_932_896)) }
+pub fn ClockTime.date(self) -> Date {
+  claim start_of(result) <= self <= end_of(result)
+  claim self < end_of(result) or result == calendar.end_of_calendar
+
+  Date.from_day_number(min(@day_number(), 2_932_896))
+}
 
 // The date of the minute before, so that a midnight belongs to the day that it ends.
 pub fn ClockTime.date_before(self) -> Date {
+  claim start_of(result) <= self <= end_of(result)
+  claim start_of(result) < self or result == calendar.start_of_calendar
+
   Date.from_day_number(max((@minutes - 1).floor_div(minutes_a_day), -719_528))
 }
 

@@ -56,6 +56,7 @@ pub spec fn is_surely_light(tables: Darkness, place: Str, leg: Leg) -> Bool {
 }
 
 pub spec fn applies(rule: Rule, leg: Leg, tables: Darkness) -> Bool {
+  opaque
   rule.aircraft.has(leg.aircraft)
     and (leg.passengers or not rule.when.has(:passengers))
     and (leg.instruments or not rule.when.has(:instruments))
@@ -66,6 +67,7 @@ pub spec fn applies(rule: Rule, leg: Leg, tables: Darkness) -> Bool {
 
 // What it means for a rule to allow a leg: if it applies, it's met on each of the leg's dates.
 pub spec fn allows(log: Logbook, rule: Rule, leg: Leg, today: Date) -> Bool {
+  opaque
   not applies(rule, leg, log.darkness) or every day: Date {
     if leg.departs.date() <= day <= leg.arrives.date() { is_met(log, rule, today, day) }
   }
@@ -73,6 +75,13 @@ pub spec fn allows(log: Logbook, rule: Rule, leg: Leg, today: Date) -> Bool {
 
 pub spec fn is_covered(log: Logbook, book: Rulebook, leg: Leg, today: Date) -> Bool {
   every rule in book.rules { allows(log, rule, leg, today) }
+}
+
+// Whether `moment` is before today, or before something that was logged today.
+pub spec fn is_past(log: Logbook, today: Date, moment: ClockTime) -> Bool {
+  moment < clock.start_of(today) or any entry in log.entries {
+    entry.date == today and entry.time is some(logged) and moment < clock.at(today, logged)
+  }
 }
 
 // The trip's own takeoffs and landings count for nothing, since any of them may not be flown.
@@ -91,7 +100,7 @@ pub fn review(log: Logbook, book: Rulebook, legs: [Leg], today: Date) -> Verdict
 
   claim fails
     == (legs.is_empty() or any leg in legs {
-      leg.departs < last_logged(log, today)
+      is_past(log, today, leg.departs)
         or every rule in book.rules { not rule.aircraft.has(leg.aircraft) }
     })
 
@@ -107,13 +116,48 @@ pub fn review(log: Logbook, book: Rulebook, legs: [Leg], today: Date) -> Verdict
 
   standings =
     book.rules.map(rule => RuleStanding { rule, standing: currency.of_rule(log, rule, today) })
+  prove every leg in legs {
+    every rule in book.rules {
+      review_leg(leg, standings, log.darkness).is_barred_by(rule)
+        == not allows(log, rule, leg, today)
+    }
+  } by {
+    // Without this, the search takes minutes.
+    arrival_decides(log, standings, rule, leg, today)
+  }
+
   Verdict { legs: legs.map(leg => review_leg(leg, standings, log.darkness)) }
+}
+
+// A rule that's met on the day that a leg arrives is met on each of the leg's dates.
+proof fn arrival_decides(
+  log: Logbook,
+  standings: [RuleStanding],
+  rule: Rule,
+  leg: Leg,
+  today: Date,
+) {
+  require clock.start_of(today) <= leg.departs
+  require any each in standings { each.rule == rule }
+  require every each in standings {
+    every day: Date {
+      if day >= today {
+        is_met(log, each.rule, today, day) == each.standing.covers(day)
+      }
+    }
+  }
+
+  claim review_leg(leg, standings, log.darkness).is_barred_by(rule)
+    == not allows(log, rule, leg, today)
+
+  prove today <= leg.departs.date() <= leg.arrives.date()
 }
 
 // The time of today's last entry, or else the start of today. An earlier leg would be given credit
 // for flying that came after it.
 fn last_logged(log: Logbook, today: Date) -> ClockTime {
   claim result >= clock.start_of(today)
+  claim every moment: ClockTime { (moment < result) == is_past(log, today, moment) }
 
   log.entries
       .filter(entry => entry.date == today)
