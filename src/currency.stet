@@ -69,6 +69,15 @@ pub fn of_rule(log: Logbook, rule: Rule, today: Date) -> Standing {
   }
 
   claim if result is :current(last_day) { last_day >= today }
+  claim if result is :lapsed(last_day) {
+    is_met(log, rule, today, last_day) and every day: Date {
+      if day > last_day { not is_met(log, rule, today, day) }
+    }
+  }
+
+  claim if result is :never_held {
+    every day: Date { not is_met(log, rule, today, day) }
+  }
 
   of_rules(log, [rule], today)
 }

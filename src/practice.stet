@@ -11,7 +11,13 @@ import ./rulebook { Count, Need, Rule, Way }
 pub data Task { need: Need, missing: Count, from: Date, deadline: ClockTime }
 
 // It's empty if anything flown by the deadline would be too old on the day that it's wanted for.
-pub fn Task.span(self) -> Window { Window { begins: clock.start_of(@from), ends: @deadline } }
+pub fn Task.span(self) -> Window {
+  claim every moment: ClockTime {
+    result.has(moment) == (@from <= moment.date() and moment < @deadline)
+  }
+
+  Window { begins: clock.start_of(@from), ends: @deadline }
+}
 
 // Doing all the tasks of any one of `choices` meets `rule` on `target`.
 pub data Practice { rule: Rule, standing: Standing, target: Date, choices: List<List<Task>> }
@@ -25,6 +31,30 @@ pub fn to_keep(log: Logbook, rule: Rule, today: Date, through: Date? = none) -> 
   claim if through is some(day) { (result is none) == is_met(log, rule, today, day) }
   claim if result is some(plan) { is_enough(log, plan, today) and plan.rule == rule }
   claim if result is some(plan) and through is some(day) { plan.target == day }
+  claim if through is none {
+    every day: Date {
+      if day >= today {
+        is_met(log, rule, today, day) == not (result is some(plan) and day >= plan.target)
+      }
+    }
+  }
+
+  claim if result is some(plan) {
+    plan.target >= today and plan.standing == currency.of_rule(log, rule, today)
+  }
+
+  claim if result is some(plan) {
+    every choice in plan.choices {
+      every task in choice { is_due_before_lapse(log, plan, task, today) }
+    }
+  }
+
+  // She always has at least one whole day in which to fly it.
+  claim if result is some(plan) {
+    every choice in plan.choices {
+      every task in choice { task.span().minutes() >= 24 * 60 }
+    }
+  }
 
   standing = currency.of_rule(log, rule, today)
   target = through else (try first_failing_day(standing, today))
@@ -46,6 +76,7 @@ pub fn before(
   require deadline <= clock.end_of(target)
 
   claim is_enough(log, result, today) and result.rule == rule and result.target == target
+  claim result.standing == currency.of_rule(log, rule, today)
   claim every choice in result.choices {
     every task in choice { task.deadline == deadline }
   }
@@ -86,10 +117,31 @@ pub spec fn is_exact(log: Logbook, task: Task, today: Date, target: Date) -> Boo
     }
 }
 
-// Each way to meet the rule has its choice, in which every need is either met or has a task.
+// If the rule is still met when a task opens, she has just the days on which it's met. Otherwise
+// she has through the target date.
+pub spec fn is_due_before_lapse(log: Logbook, plan: Practice, task: Task, today: Date) -> Bool {
+  if is_met(log, plan.rule, today, task.from) {
+    every day: Date {
+      if day < today or is_met(log, plan.rule, today, day) {
+        clock.end_of(day) <= task.deadline
+      } else {
+        task.deadline <= clock.start_of(day)
+      }
+    }
+  } else {
+    task.deadline == clock.end_of(plan.target)
+  }
+}
+
+// Each way to meet the rule has its choice, with a task for each need that isn't met, and no
+// others.
 pub spec fn is_enough(log: Logbook, plan: Practice, today: Date) -> Bool {
   plan.choices.size == plan.rule.any_of.size and every at, way in plan.rule.any_of {
-    (every task in plan.choices[at] { is_exact(log, task, today, plan.target) })
+    (every task in plan.choices[at] {
+      way.all_of.has(task.need) and is_exact(log, task, today, plan.target)
+    })
+      and plan.choices[at].size
+        == way.all_of.count(need => log.credit(need, today, plan.target) < need.count)
       and every need in way.all_of {
         log.credit(need, today, plan.target) >= need.count
           or any task in plan.choices[at] { task.need == need }
