@@ -98,6 +98,14 @@ pub fn review(log: Logbook, book: Rulebook, legs: [Leg], today: Date) -> Verdict
     }
   }
 
+  claim if succeeds {
+    every each in result.legs {
+      every unmet in each.unmet {
+        book.rules.has(unmet.rule) and unmet.standing == currency.of_rule(log, unmet.rule, today)
+      }
+    }
+  }
+
   claim fails
     == (legs.is_empty() or any leg in legs {
       is_past(log, today, leg.departs)
@@ -225,6 +233,9 @@ fn light_of(leg: Leg, tables: Darkness) -> Light {
 // that lasts through the last such leg.
 pub fn practice_for(verdict: Verdict, log: Logbook, book: Rulebook, today: Date) -> List<Practice> {
   claim every plan in result { is_enough(log, plan, today) }
+  claim every plan in result { plan.standing == currency.of_rule(log, plan.rule, today) }
+  claim every plan in result { is_called_for(plan, verdict) }
+  claim result.size == book.rules.count(rule => verdict.legs.any(each => each.is_barred_by(rule)))
   claim every rule in book.rules {
     every each in verdict.legs {
       if each.is_barred_by(rule) {
@@ -248,4 +259,19 @@ pub spec fn is_in_time(plan: Practice, leg: Leg) -> Bool {
   leg.arrives.date() <= plan.target and every choice in plan.choices {
     every task in choice { task.deadline <= leg.departs }
   }
+}
+
+// Some leg fails the plan's rule, and both of the plan's dates come from such a leg. So with
+// `is_in_time`, it's due no sooner and lasts no longer than it has to.
+pub spec fn is_called_for(plan: Practice, verdict: Verdict) -> Bool {
+  (any each in verdict.legs {
+    each.is_barred_by(plan.rule) and each.leg.arrives.date() == plan.target
+  })
+    and every choice in plan.choices {
+      every task in choice {
+        any each in verdict.legs {
+          each.is_barred_by(plan.rule) and each.leg.departs == task.deadline
+        }
+      }
+    }
 }
