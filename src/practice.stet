@@ -4,7 +4,7 @@ import ./calendar { is_recent }
 import ./clock { ClockTime }
 import ./currency { Standing, is_met }
 import ./darkness { Window }
-import ./logbook { Entry, Logbook }
+import ./logbook { Logbook }
 import ./rulebook { Count, Need, Rule, Way }
 
 // `missing` more of what `need` asks for, to be flown from the start of `from` until `deadline`.
@@ -21,6 +21,12 @@ pub fn Task.span(self) -> Window {
 
 // Doing all the tasks of any one of `choices` meets `rule` on `target`.
 pub data Practice { rule: Rule, standing: Standing, target: Date, choices: List<List<Task>> }
+
+// The rule's last day, if one of the tasks in `choice` would be too old if it were flown by then.
+pub fn Practice.may_lapse_after(self, choice: [Task]) -> Date? {
+  :current(last_day) = @standing else return none
+  if choice.any(task => task.from > last_day) { last_day } else { none }
+}
 
 // The practice that keeps a rule met through `through`, or none if it needs none. By default that's
 // the first day on which it would fail. Each task is due before the rule lapses, if what's flown
@@ -147,21 +153,4 @@ pub spec fn is_enough(log: Logbook, plan: Practice, today: Date) -> Bool {
           or any task in plan.choices[at] { task.need == need }
       }
   }
-}
-
-// Once a task is flown and logged, its need is met on the target day.
-pub proof fn flying_a_task_meets_its_need(
-  log: Logbook,
-  task: Task,
-  today: Date,
-  target: Date,
-  flown: Entry,
-  later: Logbook,
-) {
-  require is_exact(log, task, today, target), task.from <= flown.date <= target
-  require flown.suits(task.need, log.darkness), flown.count >= task.missing
-  require is_permutation(later.entries, log.entries + [flown]),
-    identical(later.darkness, log.darkness)
-
-  claim later.credit(task.need, flown.date, target) >= task.need.count
 }

@@ -1,4 +1,5 @@
 import ./darkness { Darkness }
+import ./logbook { Entry }
 import ./samples { date, example_rules, flown }
 
 // Each choice of tasks, in brief.

@@ -89,7 +89,7 @@ fn describe_practice(plan: Practice, tables: Darkness, today: Date, circuits: Ci
   for at, tasks in plan.choices {
     if at > 0 { text.add("  or else:\n") }
     text.add(describe_tasks(tasks, tables, today, circuits))
-    if plan.standing is :current(last_day) and tasks.any(task => task.from > last_day) {
+    if plan.may_lapse_after(tasks) is some(last_day) {
       text.add("    It may lapse in between, since what's flown by {last_day} would be too old.\n")
     }
   }

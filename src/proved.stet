@@ -1,0 +1,165 @@
+// Proofs that the practice is enough. They compare the logbook that it was planned from, `log`,
+// with the one that has `flights` as well, `later`.
+import time { Date }
+import ./clock
+import ./currency { is_met }
+import ./darkness { Darkness }
+import ./logbook { Entry, Logbook, worth }
+import ./practice { Practice, Task, is_enough, is_exact }
+import ./rulebook { Need, Rule }
+
+pub spec fn is_logged(flights: [Entry], log: Logbook, later: Logbook) -> Bool {
+  is_permutation(later.entries, log.entries + flights) and identical(later.darkness, log.darkness)
+}
+
+// A task may be spread over any number of entries and days, and one entry may serve several tasks.
+pub spec fn is_flown_by(task: Task, flights: [Entry], tables: Darkness, day: Date) -> Bool {
+  flights.sum(flight => progress(flight, task, tables, day)) >= task.missing
+}
+
+pub spec fn progress(flight: Entry, task: Task, tables: Darkness, day: Date) -> Int {
+  if task.from <= flight.date <= day and flight.suits(task.need, tables) { flight.count } else { 0 }
+}
+
+// Each task was flown on the dates that she was given.
+pub spec fn is_flown(choice: [Task], flights: [Entry], tables: Darkness) -> Bool {
+  every task in choice {
+    is_flown_by(task, flights, tables, task.deadline.date_before())
+  }
+}
+
+// Any one choice meets the rule on its target. If the rule is met today and she isn't warned of a
+// lapse, it's met on each day in between too.
+pub proof fn practice_keeps_its_rule(
+  log: Logbook,
+  rule: Rule,
+  today: Date,
+  through: Date?,
+  at: Size,
+  flights: [Entry],
+  later: Logbook,
+  day: Date,
+) {
+  require (through else today) >= today, is_logged(flights, log, later)
+
+  claim if practice.to_keep(log, rule, today, through) is some(plan)
+      and plan.choices.get(at) is some(choice)
+      and is_flown(choice, flights, log.darkness)
+      and today <= day <= plan.target
+      and (day == plan.target
+        or is_met(log, rule, today, today) and plan.may_lapse_after(choice) is none) {
+    is_met(later, rule, day, day)
+  }
+
+  plan = practice.to_keep(log, rule, today, through) else return
+  choice = plan.choices.get(at) else return
+  if not (is_flown(choice, flights, log.darkness) and today <= day <= plan.target) { return }
+  if is_met(log, rule, today, day) {
+    flying_keeps_what_was_met(log, rule, today, flights, later, day, day)
+  } else if day == plan.target
+      or is_met(log, rule, today, today) and plan.may_lapse_after(choice) is none {
+    flying_a_choice_meets_its_rule(log, plan, today, at, flights, later, day, day)
+  }
+}
+
+// Once a choice is flown, its rule is met from `now`, when all of it was due, through the target.
+pub proof fn flying_a_choice_meets_its_rule(
+  log: Logbook,
+  plan: Practice,
+  today: Date,
+  at: Size,
+  flights: [Entry],
+  later: Logbook,
+  now: Date,
+  day: Date,
+) {
+  require is_enough(log, plan, today), is_logged(flights, log, later)
+  require at < plan.choices.size, is_flown(plan.choices[at], flights, log.darkness)
+  require today <= now <= day <= plan.target
+  require every task in plan.choices[at] { task.deadline <= clock.end_of(now) }
+
+  claim is_met(later, plan.rule, now, day)
+
+  prove every task in plan.choices[at] {
+    later.credit(task.need, now, plan.target) >= task.need.count
+  } by {
+    prove task.deadline.date_before() <= now
+    sum_le(
+      flights,
+      flight => progress(flight, task, log.darkness, task.deadline.date_before()),
+      flight => progress(flight, task, log.darkness, now),
+    )
+    flying_a_task_meets_its_need(log, task, today, plan.target, flights, later, now)
+  }
+
+  prove every need in plan.rule.any_of[at].all_of {
+    later.credit(need, now, day) >= need.count
+  } by {
+    credit_grows(log, need, today, flights, later, now, plan.target)
+    credit_fades(later, need, now, day, plan.target)
+  }
+}
+
+pub proof fn flying_a_task_meets_its_need(
+  log: Logbook,
+  task: Task,
+  today: Date,
+  target: Date,
+  flights: [Entry],
+  later: Logbook,
+  now: Date,
+) {
+  require is_exact(log, task, today, target), is_logged(flights, log, later)
+  require today <= now, is_flown_by(task, flights, log.darkness, now)
+
+  claim later.credit(task.need, now, target) >= task.need.count
+
+  credit_grows(log, task.need, today, flights, later, now, target)
+  sum_le(
+    flights,
+    flight => progress(flight, task, log.darkness, now),
+    flight => worth(flight, task.need, log.darkness, now, target),
+  )
+}
+
+proof fn flying_keeps_what_was_met(
+  log: Logbook,
+  rule: Rule,
+  today: Date,
+  flights: [Entry],
+  later: Logbook,
+  now: Date,
+  day: Date,
+) {
+  require is_logged(flights, log, later), today <= now <= day, is_met(log, rule, today, day)
+
+  claim is_met(later, rule, now, day)
+
+  prove every way in rule.any_of {
+    every need in way.all_of { later.credit(need, now, day) >= log.credit(need, today, day) }
+  } by {
+    credit_grows(log, need, today, flights, later, now, day)
+  }
+}
+
+proof fn credit_grows(
+  log: Logbook,
+  need: Need,
+  today: Date,
+  flights: [Entry],
+  later: Logbook,
+  now: Date,
+  day: Date,
+) {
+  require is_logged(flights, log, later), today <= now
+
+  spec gained = flights.sum(flight => worth(flight, need, log.darkness, now, day))
+
+  claim gained >= 0 and later.credit(need, now, day) >= log.credit(need, today, day) + gained
+}
+
+proof fn credit_fades(log: Logbook, need: Need, today: Date, day: Date, target: Date) {
+  require day <= target
+
+  claim log.credit(need, today, target) <= log.credit(need, today, day)
+}
