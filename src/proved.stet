@@ -6,7 +6,8 @@ import ./currency { is_met }
 import ./darkness { Darkness }
 import ./logbook { Entry, Logbook, worth }
 import ./practice { Practice, Task, is_enough, is_exact }
-import ./rulebook { Need, Rule }
+import ./rulebook { Need, Rule, Rulebook }
+import ./trip { Leg, Verdict, allows, is_in_time }
 
 pub spec fn is_logged(flights: [Entry], log: Logbook, later: Logbook) -> Bool {
   is_permutation(later.entries, log.entries + flights) and identical(later.darkness, log.darkness)
@@ -60,6 +61,71 @@ pub proof fn practice_keeps_its_rule(
       or is_met(log, rule, today, today) and plan.may_lapse_after(choice) is none {
     flying_a_choice_meets_its_rule(log, plan, today, at, flights, later, day, day)
   }
+}
+
+// Once she has flown a choice from each of a trip's plans, each leg is covered on the day that it
+// departs.
+pub proof fn practice_covers_its_trip(
+  log: Logbook,
+  book: Rulebook,
+  legs: [Leg],
+  today: Date,
+  verdict: Verdict,
+  flights: [Entry],
+  later: Logbook,
+) {
+  require trip.review(log, book, legs, today) returns found and identical(found, verdict)
+  require is_logged(flights, log, later)
+  require every plan in trip.practice_for(verdict, log, book, today) {
+    any choice in plan.choices { is_flown(choice, flights, log.darkness) }
+  }
+
+  claim every leg in legs { trip.is_covered(later, book, leg, leg.departs.date()) }
+
+  prove every at, leg in legs {
+    every rule in book.rules { allows(later, rule, leg, leg.departs.date()) }
+  } by {
+    prove today <= leg.departs.date() <= leg.arrives.date()
+    if verdict.legs[at].is_barred_by(rule) {
+      prove every plan in trip.practice_for(verdict, log, book, today) {
+        every way, choice in plan.choices {
+          if is_in_time(plan, leg) and is_flown(choice, flights, log.darkness) {
+            is_met(later, plan.rule, leg.departs.date(), leg.arrives.date())
+          }
+        }
+      } by {
+        flying_a_choice_meets_its_rule(
+          log,
+          plan,
+          today,
+          way,
+          flights,
+          later,
+          leg.departs.date(),
+          leg.arrives.date(),
+        )
+      }
+
+      met_on_arrival_allows(later, rule, leg)
+    } else if trip.applies(rule, leg, log.darkness) {
+      flying_keeps_what_was_met(
+        log,
+        rule,
+        today,
+        flights,
+        later,
+        leg.departs.date(),
+        leg.arrives.date(),
+      )
+      met_on_arrival_allows(later, rule, leg)
+    }
+  }
+}
+
+proof fn met_on_arrival_allows(log: Logbook, rule: Rule, leg: Leg) {
+  require is_met(log, rule, leg.departs.date(), leg.arrives.date())
+
+  claim allows(log, rule, leg, leg.departs.date())
 }
 
 // Once a choice is flown, its rule is met from `now`, when all of it was due, through the target.
