@@ -37,8 +37,9 @@
   today if it has. It's listed most urgent first.
 - Practice is due by the rule's last day, unless what's flown that early would be too old on the
   target date. Then it's due by the target date, with a warning that the rule may lapse in between.
-- Nights for practice are offered from this evening on, so not in the small hours of today. Takeoffs
-  and landings share a circuit, so each has to fit the night by itself.
+- Nights for practice are offered from this evening on, so not in the small hours of today. That
+  means today's row and those after it, from noon today. A stretch that two rows give is offered once.
+- Takeoffs and landings share a circuit, so each has to fit the night by itself.
 - A leg is at night if it's dark at either end at any time from its departure through its arrival.
   To be by day, both ends need rows for its dates and the day before.
 - A trip's own legs give no experience.

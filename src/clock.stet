@@ -18,6 +18,12 @@ pub fn start_of(date: Date) -> ClockTime {
   ClockTime { minutes: date.day_number() * minutes_a_day }
 }
 
+pub fn noon_of(date: Date) -> ClockTime {
+  claim result.minutes == start_of(date).minutes + 12 * 60
+
+  ClockTime { minutes: start_of(date).minutes + minutes_a_day / 2 }
+}
+
 // The midnight that ends `date`.
 pub fn end_of(date: Date) -> ClockTime {
   claim result.minutes == start_of(date).minutes + 24 * 60

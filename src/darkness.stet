@@ -5,6 +5,8 @@ import ./clock { ClockTime, minutes_a_day }
 // From `begins` up to, but not including, `ends`.
 pub data Window { begins: ClockTime, ends: ClockTime }
 
+pub Window is Ordered
+
 pub fn Window.has(self, moment: ClockTime) -> Bool { @begins <= moment < @ends }
 
 pub fn Window.minutes(self) -> Int { @ends.minutes - @begins.minutes }

@@ -42,8 +42,25 @@ pub fn outlook(
   }
 }
 
-// Each of `found` is long enough, inside `span` and dark throughout. They're in order, and no night
-// that would do is left out.
+// Whether `chance` is long enough, and is all that `span` has of one night from this evening on.
+pub spec fn is_a_chance(
+  chance: Window,
+  tables: Darkness,
+  place: Str,
+  today: Date,
+  span: Window,
+  minutes: Int,
+) -> Bool {
+  chance.ends.minutes - chance.begins.minutes >= minutes and any day: Int {
+    day >= today.day_number()
+      and tables.night(place, day) is some(:dark(window))
+      and chance.begins == max(max(window.begins, span.begins), clock.noon_of(today))
+      and chance.ends == min(window.ends, span.ends)
+  }
+}
+
+// `found` has each chance once, in order, and nothing else. Each is inside `span` and dark
+// throughout.
 pub spec fn are_the_chances(
   found: [Window],
   tables: Darkness,
@@ -52,17 +69,13 @@ pub spec fn are_the_chances(
   span: Window,
   minutes: Int,
 ) -> Bool {
-  (every chance in found {
-    chance.minutes() >= minutes and every moment: ClockTime {
-      if chance.has(moment) { span.has(moment) and tables.is_in_a_window(place, moment) }
-    }
+  (every chance: Window {
+    found.has(chance) == is_a_chance(chance, tables, place, today, span, minutes)
   })
-    and (every at in 1..found.size { found[at - 1].begins <= found[at].begins })
-    and every day: Int {
-      if day >= today.day_number()
-          and tables.night(place, day) is some(:dark(window))
-          and window.overlap(span).minutes() >= minutes {
-        found.has(window.overlap(span))
+    and (every at in 1..found.size { found[at - 1] < found[at] })
+    and every chance in found {
+      every moment: ClockTime {
+        if chance.has(moment) { span.has(moment) and tables.is_in_a_window(place, moment) }
       }
     }
 }
@@ -77,8 +90,21 @@ fn chances(
 ) -> List<Window> {
   claim are_the_chances(result, tables, place, today, span, circuits * circuit)
 
-  tables.windows(place, today)
-    .map(window => window.overlap(span))
+  // A table may give the small hours under their own date. Then today's row holds last night, and
+  // two rows may hold the same window.
+  ahead = Window { ..span, begins: max(span.begins, clock.noon_of(today)) }
+  var found = tables.windows(place, today)
+    .map(window => window.overlap(ahead))
     .filter(window => window.minutes() / circuit >= circuits)
-    .sorted_by(window => window.begins)
+    .sorted()
+  found.dedup()
+  prove every day: Int {
+    if day >= today.day_number()
+        and tables.night(place, day) is some(:dark(window))
+        and window.overlap(ahead).minutes() >= circuits * circuit {
+      found.has(window.overlap(ahead))
+    }
+  }
+
+  found
 }

@@ -13,10 +13,16 @@ fn summer() -> Darkness {
   tables
 }
 
-fn look(missing: Int, from: Str, deadline: Str, today: Str = "2027-05-24") -> Outlook {
+fn look(
+  missing: Int,
+  from: Str,
+  deadline: Str,
+  today: Str = "2027-05-24",
+  tables: Darkness = summer(),
+) -> Outlook {
   need = Need { count: 3, of: ["landing"], on: ["wheels"], at_night: true, within: :days(90) }
   task = Task { need, missing, from: date(from), deadline: moment(deadline) }
-  outlook(summer(), "Bettles", date(today), task, 10)
+  outlook(tables, "Bettles", date(today), task, 10)
 }
 
 test "the last night is the last that has room for every circuit" {
@@ -38,6 +44,28 @@ test "only the part of a night that's inside the task's dates counts" {
 
 test "last night isn't offered" {
   expect look(3, "2027-05-25", "2027-05-26 00:00", today: "2027-05-25").chances.is_empty()
+}
+
+test "this morning isn't offered, even if it's in today's row" {
+  var tables = Darkness.new()
+  tables.add("Bettles", date("2027-05-24"), dark("2027-05-24 01:36", "2027-05-24 02:29"))
+  tables.add("Bettles", date("2027-12-20"), dark("2027-12-20 00:00", "2027-12-20 24:00"))
+  expect look(3, "2027-05-24", "2027-05-28 00:00", tables: tables).chances.is_empty()
+  expect look(3, "2027-12-20", "2027-12-22 00:00", "2027-12-20", tables).chances
+    == [window("2027-12-20 12:00", "2027-12-20 24:00")]
+}
+
+test "a night that two rows give is offered once" {
+  var tables = Darkness.new()
+  tables.add("Bettles", date("2027-05-25"), dark("2027-05-26 01:47", "2027-05-26 02:19"))
+  tables.add("Bettles", date("2027-05-26"), dark("2027-05-26 01:47", "2027-05-26 02:19"))
+  expect look(3, "2027-05-24", "2027-05-28 00:00", tables: tables).chances
+    == [window("2027-05-26 01:47", "2027-05-26 02:19")]
+}
+
+test "a place with no table offers nothing, and has gaps" {
+  expect look(3, "2027-05-24", "2027-05-28 00:00", tables: Darkness.new())
+    == Outlook { chances: [], next: none, has_gaps: true }
 }
 
 test "darkness returns when there's enough for the whole need" {
