@@ -1,6 +1,6 @@
 // The nights that have enough darkness for night practice.
 import time { Date }
-import ./calendar
+import ./calendar { Period, is_recent }
 import ./clock { ClockTime }
 import ./darkness { Darkness, Window }
 import ./practice { Task }
@@ -27,19 +27,70 @@ pub fn outlook(
   circuit: CircuitMinutes,
 ) -> Outlook {
   claim are_the_chances(result.chances, tables, place, today, task.span(), task.missing * circuit)
+  claim is_first_chance(
+    result.next,
+    tables,
+    place,
+    today,
+    afterward(task),
+    task.need.count * circuit,
+  )
+  claim if result.next is some(next) { next.begins >= task.deadline }
 
-  afterward = Window {
-    begins: max(task.deadline, task.span().begins),
-    ends: clock.end_of(calendar.end_of_calendar),
+  // A night may fall on its own date or the next.
+  claim result.has_gaps == any day: Int {
+    day >= today.day_number()
+      and day + 1 >= task.from.day_number()
+      and day * 24 * 60 < task.deadline.minutes
+      and tables.night(place, day) is none
   }
 
   first_night = max(today.day_number(), task.from.day_number() - 1)
   last_night = (task.deadline.minutes - 1).floor_div(clock.minutes_a_day)
   Outlook {
     chances: chances(tables, place, today, task.span(), task.missing, circuit),
-    next: chances(tables, place, today, afterward, task.need.count, circuit).first(),
+    next: chances(tables, place, today, afterward(task), task.need.count, circuit).first(),
     has_gaps: not tables.has_nights(place, first_night, last_night),
   }
+}
+
+// All the time that's too late for a task.
+fn afterward(task: Task) -> Window {
+  claim every moment: ClockTime {
+    result.has(moment)
+      == (task.from <= moment.date()
+        and task.deadline <= moment < clock.end_of(calendar.end_of_calendar))
+  }
+
+  Window {
+    begins: max(task.deadline, task.span().begins),
+    ends: clock.end_of(calendar.end_of_calendar),
+  }
+}
+
+// A chance that's shown to the pilot, with the last day on which anything flown in it still counts.
+pub data Offer { window: Window, counts_through: Date }
+
+const nights_shown = 3
+
+pub fn Outlook.last_offers(self, within: Period) -> List<Offer> {
+  claim result.size == min(3, @chances.size)
+  claim every at, offer in result { offer.window == @chances[@chances.size - result.size + at] }
+  claim every offer in result {
+    every day: Date {
+      (day <= offer.counts_through) == is_recent(within, offer.window.begins.date(), day)
+    }
+  }
+
+  // She isn't let down by flying on the wrong side of midnight.
+  claim every offer in result {
+    every moment: ClockTime {
+      if offer.window.has(moment) { is_recent(within, moment.date(), offer.counts_through) }
+    }
+  }
+
+  @chances.last_items(nights_shown)
+    .map(window => Offer { window, counts_through: within.last_day(window.begins.date()) })
 }
 
 // Whether `chance` is long enough, and is all that `span` has of one night from this evening on.
@@ -76,6 +127,27 @@ pub spec fn are_the_chances(
     and every chance in found {
       every moment: ClockTime {
         if chance.has(moment) { span.has(moment) and tables.is_in_a_window(place, moment) }
+      }
+    }
+}
+
+// `found` is the earliest chance, or none if there isn't one.
+spec fn is_first_chance(
+  found: Window?,
+  tables: Darkness,
+  place: Str,
+  today: Date,
+  span: Window,
+  minutes: Int,
+) -> Bool {
+  (if found is some(first) {
+    is_a_chance(first, tables, place, today, span, minutes)
+  } else {
+    true
+  })
+    and every chance: Window {
+      if is_a_chance(chance, tables, place, today, span, minutes) {
+        found is some(first) and first <= chance
       }
     }
 }

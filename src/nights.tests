@@ -74,6 +74,13 @@ test "darkness returns when there's enough for the whole need" {
   expect found.next == window("2027-07-19 01:50", "2027-07-19 02:20")
 }
 
+test "a night that spans midnight counts from its first date" {
+  expect look(3, "2027-05-24", "2027-05-28 00:00")
+      .last_offers(:days(90))
+      .map(offer => offer.counts_through)
+    == [date("2027-08-22"), date("2027-08-24")]
+}
+
 test "a gap in the table isn't taken for a lack of darkness" {
   expect not look(3, "2027-05-24", "2027-05-28 00:00").has_gaps
   expect look(3, "2027-05-24", "2027-05-28 00:01").has_gaps

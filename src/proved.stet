@@ -5,6 +5,7 @@ import ./clock
 import ./currency { is_met }
 import ./darkness { Darkness }
 import ./logbook { Entry, Logbook, worth }
+import ./nights { CircuitMinutes }
 import ./practice { Practice, Task, is_enough, is_exact }
 import ./rulebook { Need, Rule, Rulebook }
 import ./trip { Leg, Verdict, allows, is_in_time }
@@ -126,6 +127,23 @@ proof fn met_on_arrival_allows(log: Logbook, rule: Rule, leg: Leg) {
   require is_met(log, rule, leg.departs.date(), leg.arrives.date())
 
   claim allows(log, rule, leg, leg.departs.date())
+}
+
+// Whatever she flies in a night that's found for a task is counted toward it, as night and in time.
+pub proof fn flying_in_a_chance_counts(
+  tables: Darkness,
+  today: Date,
+  task: Task,
+  circuit: CircuitMinutes,
+  flight: Entry,
+) {
+  require task.need.on.has(flight.aircraft), task.need.of.has(flight.activity)
+
+  claim every chance in nights.outlook(tables, flight.place, today, task, circuit).chances {
+    if flight.time is some(time_of_day) and chance.has(clock.at(flight.date, time_of_day)) {
+      progress(flight, task, tables, task.deadline.date_before()) == flight.count
+    }
+  }
 }
 
 // Once a choice is flown, its rule is met from `now`, when all of it was due, through the target.

@@ -130,8 +130,6 @@ fn either(words: Names) -> Text {
   if last == 0 { words[0] } else { "{words[..last].join(", ")} or {words[last]}" }
 }
 
-const nights_shown = 3
-
 fn describe_nights(task: Task, tables: Darkness, today: Date, circuits: Circuits) -> Text {
   if not task.need.at_night { return "" }
   if circuits.places.is_empty() { return "      There are no darkness tables.\n" }
@@ -146,9 +144,10 @@ fn describe_nights(task: Task, tables: Darkness, today: Date, circuits: Circuits
       }
     } else {
       text.add("      Last nights with enough darkness at {place}:\n")
-      for chance in outlook.chances.last_items(nights_shown) {
-        last_day = task.need.within.last_day(chance.begins.date())
-        text.add("        {describe_window(chance)}, which counts through {last_day}\n")
+      for offer in outlook.last_offers(task.need.within) {
+        text.add(
+          "        {describe_window(offer.window)}, which counts through {offer.counts_through}\n"
+        )
       }
     }
 
