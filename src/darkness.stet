@@ -60,6 +60,13 @@ pub fn Darkness.night(self, place: Str, day: Int) -> Night? {
 
 // Supplies the night that follows the evening of `date`. It may begin after midnight.
 pub fn Darkness.add(edit self, place: Str, date: Date, night: Night) fails Problem {
+  claim succeeds
+    == ((old self).night(place, date.day_number()) is none and match night {
+      :light => true
+      :dark(window) => clock.start_of(date) <= window.begins < window.ends
+        and window.ends.minutes <= min(window.begins, clock.end_of(date)).minutes + 24 * 60
+    })
+
   claim if succeeds { @night(place, date.day_number()) == night }
   claim every other: Text {
     every day: Int {
