@@ -1,4 +1,4 @@
-// A slow model of the spec, which walks through days and hours and calls none of the library. The
+// A slow model of the spec, which walks through days and minutes and calls none of the library. The
 // library gets the same random pilot as text, so its readers are checked too.
 import random { Rng }
 import time { Date }
@@ -16,8 +16,20 @@ const days = 200
 const kinds: List<Text> = ["wheels", "floats", "skis"]
 const activities: List<Text> = ["landing", "approach"]
 const places: List<Text> = ["Bettles", "Nome"]
+const day_length = 24 * 60
 
-data Flight { hour: Int, is_timed: Bool, place: Text, kind: Text, activity: Text, count: Int }
+// Days and minutes count from the start of day 0. If a row ends as it begins, it never gets dark.
+data Row { place: Text, day: Int, begins: Int, ends: Int }
+
+data Flight {
+  minute: Int,
+  is_timed: Bool,
+  is_dark: Bool,
+  place: Text,
+  kind: Text,
+  activity: Text,
+  count: Int,
+}
 
 data Demand {
   count: Int,
@@ -30,21 +42,24 @@ data Demand {
 
 data Law { kinds: List<Text>, when: List<Text>, ways: List<List<Demand>> }
 
-data Pilot {
-  today: Int,
-  flights: List<Flight>,
-  dark_hours: Set<(Text, Int)>,
-  darkness_file: Text,
-  laws: List<Law>,
-}
+data Pilot { today: Int, flights: List<Flight>, rows: List<Row>, laws: List<Law> }
 
 fn date_of(day: Int) -> Date { day_zero.plus_days(day) else panic("off the calendar") }
 
-fn time_of(hour: Int) -> Text {
-  "{date_of(hour.floor_div(24))} {hour.floor_mod(24).zero_pad(2)}:00"
+fn day_of(minute: Int) -> Int { minute.floor_div(day_length) }
+
+fn time_of(minute: Int) -> Text {
+  hour = minute.floor_mod(day_length) / 60
+  "{date_of(day_of(minute))} {hour.zero_pad(2)}:{minute.floor_mod(60).zero_pad(2)}"
 }
 
-fn pick(edit rng: Rng, words: [Text]) -> Text { rng.choice(words) else panic("nothing to pick") }
+fn is_dark(rows: [Row], place: Str, minute: Int) -> Bool {
+  rows.any(row => row.begins <= minute < row.ends and row.place == place)
+}
+
+fn pick<T: Owned + Copy>(edit rng: Rng, items: [T]) -> T {
+  rng.choice(items) else panic("nothing to pick")
+}
 
 fn some_kinds(edit rng: Rng) -> List<Text> {
   left_out = pick(edit rng, kinds)
@@ -68,30 +83,69 @@ fn draw_law(edit rng: Rng) -> Law {
   Law { kinds: some_kinds(edit rng), when: conditions.filter(_ => rng.below(3) == 0), ways }
 }
 
-fn draw_pilot(edit rng: Rng) -> Pilot {
-  var dark_hours = Set<(Text, Int)>()
-  var darkness_file: Text = "place,date,begins,ends\n"
+fn draw_rows(edit rng: Rng) -> List<Row> {
+  has_gaps = rng.below(2) == 0
+  var rows = List<Row>()
   for place in places {
+    summer = rng.below(days)
     for day in -1..days {
-      begins = day * 24 + 17 + rng.below(10)
-      ends = begins + rng.below(12)
-      for hour in begins..ends { dark_hours.add((place, hour)) }
-      window = if begins == ends { "," } else { "{time_of(begins)},{time_of(ends)}" }
-      darkness_file.add("{place},{date_of(day)},{window}\n")
+      if has_gaps and rng.below(12) == 0 { continue }
+
+      // A few rows give the small hours under their own date.
+      hour = if rng.below(10) == 0 { 1 } else { 17 + rng.below(10) }
+      begins = day * day_length + hour * 60 + rng.below(60)
+
+      // Many nights are within a minute of a whole number of circuits.
+      length = if summer <= day < summer + 40 {
+        0
+      } else if rng.below(2) == 0 {
+        max(0, 10 * rng.below(5) + rng.below(3) - 1)
+      } else {
+        rng.below(14 * 60)
+      }
+
+      rows.push(Row { place, day, begins, ends: begins + length })
     }
   }
 
-  flights = List.filled_by(rng.below(60), _ => Flight {
-    hour: rng.below(90 * 24),
-    is_timed: rng.below(5) > 0,
-    place: pick(edit rng, places),
-    kind: pick(edit rng, kinds),
-    activity: pick(edit rng, activities),
-    count: 1 + rng.below(3),
+  rng.shuffle(edit rows)
+  rows
+}
+
+// A minute on or beside `day`. Most are within a minute of dusk, dawn or midnight.
+fn draw_minute(edit rng: Rng, rows: [Row], day: Int) -> Int {
+  var edges: List<Int> = [(day + 1) * day_length, day * day_length + 1 + rng.below(day_length)]
+  for row in rows {
+    if row.day == day { edges.extend([row.begins, row.ends]) }
+  }
+
+  pick(edit rng, edges) + rng.below(3) - 1
+}
+
+fn draw_pilot(edit rng: Rng) -> Pilot {
+  rows = draw_rows(edit rng)
+  flights = List.filled_by(rng.below(120), _ => {
+    day = rng.below(90)
+    minute = draw_minute(edit rng, rows, day)
+    place = draw_place(edit rng)
+    Flight {
+      minute,
+      is_timed: rng.below(5) > 0,
+      is_dark: is_dark(rows, place, minute),
+      place,
+      kind: pick(edit rng, kinds),
+      activity: pick(edit rng, activities),
+      count: 1 + rng.below(3),
+    }
   })
 
   laws = List.filled_by(1 + rng.below(3), _ => draw_law(edit rng))
-  Pilot { today: 30 + rng.below(70), flights, dark_hours, darkness_file, laws }
+  Pilot { today: 30 + rng.below(70), flights, rows, laws }
+}
+
+// Wild Lake has no table.
+fn draw_place(edit rng: Rng) -> Text {
+  if rng.below(12) == 0 { "Wild Lake" } else { pick(edit rng, places) }
 }
 
 fn Pilot.meets(self, demand: Demand, day: Int) -> Bool {
@@ -106,10 +160,10 @@ fn Pilot.meets(self, demand: Demand, day: Int) -> Bool {
   }
 
   counted = @flights.filter(
-    flight => first <= flight.hour / 24 <= min(day, @today)
+    flight => first <= day_of(flight.minute) <= min(day, @today)
       and flight.activity == demand.activity
       and demand.kinds.has(flight.kind)
-      and (not demand.at_night or flight.is_timed and @dark_hours.has((flight.place, flight.hour)))
+      and (not demand.at_night or flight.is_timed and flight.is_dark)
   )
   counted.sum(flight => flight.count) >= demand.count
 }
@@ -137,6 +191,23 @@ fn Pilot.standing(self, kind: Str, conditions: [Text]) -> Standing {
   :never_held
 }
 
+fn Pilot.has_row(self, place: Str, day: Int) -> Bool {
+  @rows.any(row => row.day == day and row.place == place)
+}
+
+fn Pilot.may_be_dark(self, place: Str, first: Int, last: Int) -> Bool {
+  for day in day_of(first) - 1..=day_of(last) {
+    if not @has_row(place, day) { return true }
+  }
+
+  near = @rows.filter(row => day_of(first) - 3 <= row.day <= day_of(last) + 3)
+  for minute in first..=last {
+    if is_dark(near, place, minute) { return true }
+  }
+
+  false
+}
+
 fn quoted(words: [Text]) -> Text { "[{words.map(word => "\"{word}\"").join(",")}]" }
 
 fn Demand.json(self) -> Text {
@@ -156,18 +227,24 @@ fn Pilot.load(self) -> (Logbook, Rulebook) {
     "\{\"aircraft\": {quoted(kinds)}, \"activities\": {quoted(activities)}, "
       + "\"rules\": [{@laws.map(law => law.json()).join(",")}]}"
   )
-  var rows: Text = "date,time,place,aircraft,activity,count\n"
+  var logbook_file: Text = "date,time,place,aircraft,activity,count\n"
   for flight in @flights {
     when = if flight.is_timed {
-      time_of(flight.hour).replace(" ", ",")
+      time_of(flight.minute).replace(" ", ",")
     } else {
-      "{date_of(flight.hour / 24)},"
+      "{date_of(day_of(flight.minute))},"
     }
 
-    rows.add("{when},{flight.place},{flight.kind},{flight.activity},{flight.count}\n")
+    logbook_file.add("{when},{flight.place},{flight.kind},{flight.activity},{flight.count}\n")
   }
 
-  (Logbook.new(sheets.read_logbook(rows, book), sheets.read_darkness(@darkness_file)), book)
+  var darkness_file: Text = "place,date,begins,ends\n"
+  for row in @rows {
+    window = if row.begins == row.ends { "," } else { "{time_of(row.begins)},{time_of(row.ends)}" }
+    darkness_file.add("{row.place},{date_of(row.day)},{window}\n")
+  }
+
+  (Logbook.new(sheets.read_logbook(logbook_file, book), sheets.read_darkness(darkness_file)), book)
 }
 
 test "each privilege's standing is the one that walking through the days finds" (seed: u64) {
@@ -186,18 +263,18 @@ test "a leg is covered if she may fly it on each of its days" (seed: u64) {
   (log, book) = pilot.load()
   for _ in 0..10 {
     kind = pick(edit rng, pilot.laws[0].kinds)
-    (from, to) = (pick(edit rng, places), pick(edit rng, places))
-    departs = (pilot.today + 1) * 24 + rng.below(30 * 24)
-    arrives = departs + rng.below(6)
+    (from, to) = (draw_place(edit rng), draw_place(edit rng))
+    day = pilot.today + 2 + rng.below(30)
+    length = rng.below(6 * 60)
+    departs = draw_minute(edit rng, pilot.rows, day) - pick(edit rng, [0, length])
+    arrives = departs + length
     (passengers, instruments) = (pick(edit rng, ["yes", "no"]), pick(edit rng, ["yes", "no"]))
 
     var conditions = List<Text>()
     if passengers == "yes" { conditions.push("passengers") }
     if instruments == "yes" { conditions.push("instruments") }
-    for hour in departs..=arrives {
-      if pilot.dark_hours.has((from, hour)) or pilot.dark_hours.has((to, hour)) {
-        conditions.push("night")
-      }
+    if [from, to].any(place => pilot.may_be_dark(place, departs, arrives)) {
+      conditions.push("night")
     }
 
     legs = sheets.read_trip(
@@ -206,28 +283,30 @@ test "a leg is covered if she may fly it on each of its days" (seed: u64) {
       book,
     )
     expect trip.review(log, book, legs, date_of(pilot.today)).is_covered()
-      == (pilot.may_fly(kind, conditions, departs / 24)
-        and pilot.may_fly(kind, conditions, arrives / 24))
+      == (pilot.may_fly(kind, conditions, day_of(departs))
+        and pilot.may_fly(kind, conditions, day_of(arrives)))
   }
 }
 
 // The task, flown as early or as late as it's allowed, or none if there's no night for it.
-fn fly(task: Task, log: Logbook, today: Date, is_late: Bool) -> Flight? {
+fn Pilot.fly(self, task: Task, log: Logbook, today: Date, is_late: Bool) -> Flight? {
   windows = if task.need.at_night {
     nights.outlook(log.darkness, "Nome", today, task, 60).chances
   } else {
     [task.span()]
   }
 
-  minute = if is_late {
+  since_1970 = if is_late {
     (try windows.last()).ends.minutes - 1
   } else {
     (try windows.first()).begins.minutes
   }
 
+  minute = since_1970 - day_zero.day_number() * day_length
   Flight {
-    hour: minute / 60 - day_zero.day_number() * 24,
+    minute,
     is_timed: true,
+    is_dark: is_dark(@rows, "Nome", minute),
     place: "Nome",
     kind: task.need.on[0],
     activity: task.need.of[0],
@@ -250,9 +329,9 @@ test "flying the practice is enough, with no lapse unless she's warned of one" (
     expect not pilot.obeys(pilot.laws[at], target)
 
     for tasks in plan.choices {
-      flights = tasks.filter_map(task => fly(task, log, today, is_late))
+      flights = tasks.filter_map(task => pilot.fly(task, log, today, is_late))
       if flights.size < tasks.size { continue }
-      earlier = pilot.flights.filter(flight => flight.hour / 24 <= pilot.today)
+      earlier = pilot.flights.filter(flight => day_of(flight.minute) <= pilot.today)
       later = Pilot { ..pilot, today: target, flights: earlier + flights }
       is_unbroken = plan.standing is :current(last_day) and tasks.all(task => task.from <= last_day)
       for day in (if is_unbroken { pilot.today } else { target })..=target {
