@@ -8,7 +8,7 @@ import ./nights
 import ./practice { Task }
 import ./rulebook { Privilege, Rulebook }
 import ./sheets
-import ./trip
+import ./trip { Leg }
 
 // Day 0 is just before a new year and a leap day. Every rule has lapsed by the last day.
 const day_zero = Date { year: 2027, month: 12, day: 20 }
@@ -40,7 +40,7 @@ data Demand {
   in_months: Bool,
 }
 
-data Law { kinds: List<Text>, when: List<Text>, ways: List<List<Demand>> }
+data Law { name: Text, kinds: List<Text>, when: List<Text>, ways: List<List<Demand>> }
 
 data Pilot { today: Int, flights: List<Flight>, rows: List<Row>, laws: List<Law> }
 
@@ -66,7 +66,7 @@ fn some_kinds(edit rng: Rng) -> List<Text> {
   kinds.filter(kind => kind != left_out)
 }
 
-fn draw_law(edit rng: Rng) -> Law {
+fn draw_law(edit rng: Rng, name: Str) -> Law {
   ways = List.filled_by(1 + rng.below(2), _ => List.filled_by(1 + rng.below(2), _ => {
     in_months = rng.below(2) == 0
     Demand {
@@ -80,7 +80,7 @@ fn draw_law(edit rng: Rng) -> Law {
   }))
 
   conditions: List<Text> = ["passengers", "night", "instruments"]
-  Law { kinds: some_kinds(edit rng), when: conditions.filter(_ => rng.below(3) == 0), ways }
+  Law { name, kinds: some_kinds(edit rng), when: conditions.filter(_ => rng.below(3) == 0), ways }
 }
 
 fn draw_rows(edit rng: Rng) -> List<Row> {
@@ -139,7 +139,7 @@ fn draw_pilot(edit rng: Rng) -> Pilot {
     }
   })
 
-  laws = List.filled_by(1 + rng.below(3), _ => draw_law(edit rng))
+  laws = List.filled_by(1 + rng.below(3), at => draw_law(edit rng, "Rule {at}"))
   Pilot { today: 30 + rng.below(70), flights, rows, laws }
 }
 
@@ -172,12 +172,12 @@ fn Pilot.obeys(self, law: Law, day: Int) -> Bool {
   law.ways.any(way => way.all(demand => @meets(demand, day)))
 }
 
+fn Law.governs(self, kind: Str, conditions: [Text]) -> Bool {
+  @kinds.has(kind) and @when.all(word => conditions.has(word))
+}
+
 fn Pilot.may_fly(self, kind: Str, conditions: [Text], day: Int) -> Bool {
-  @laws.all(
-    law => not law.kinds.has(kind)
-      or law.when.any(word => not conditions.has(word))
-      or @obeys(law, day)
-  )
+  @laws.all(law => not law.governs(kind, conditions) or @obeys(law, day))
 }
 
 fn Pilot.standing(self, kind: Str, conditions: [Text]) -> Standing {
@@ -218,7 +218,7 @@ fn Demand.json(self) -> Text {
 
 fn Law.json(self) -> Text {
   ways = @ways.map(way => "\{\"all_of\": [{way.map(demand => demand.json()).join(",")}]}")
-  "\{\"name\": \"a\", \"source\": \"b\", \"aircraft\": {quoted(@kinds)}, "
+  "\{\"name\": \"{@name}\", \"source\": \"b\", \"aircraft\": {quoted(@kinds)}, "
     + "\"when\": {quoted(@when)}, \"any_of\": [{ways.join(",")}]}"
 }
 
@@ -257,34 +257,90 @@ test "each privilege's standing is the one that walking through the days finds" 
   }
 }
 
-test "a leg is covered if she may fly it on each of its days" (seed: u64) {
+data Hop {
+  kind: Text,
+  from: Text,
+  departs: Int,
+  to: Text,
+  arrives: Int,
+  conditions: List<Text>,  // Without "night", which the tables decide.
+}
+
+// The legs are in no order, and may overlap. Each departs after the day before `first_day`.
+fn Pilot.draw_trip(self, edit rng: Rng, first_day: Int, length: Int) -> List<Hop> {
+  conditions: List<Text> = ["passengers", "instruments"]
+  List.filled_by(1 + rng.below(4), _ => {
+    day = first_day + rng.below(length)
+    duration = rng.below(pick(edit rng, [60, 6 * 60, 30 * 60]))
+    edge = draw_minute(edit rng, @rows, day)
+    departs = max(first_day * day_length, edge - pick(edit rng, [0, duration]))
+    Hop {
+      kind: pick(edit rng, @laws.flat_map(law => law.kinds)),
+      from: draw_place(edit rng),
+      departs,
+      to: draw_place(edit rng),
+      arrives: departs + duration,
+      conditions: conditions.filter(_ => rng.below(2) == 0),
+    }
+  })
+}
+
+fn load_trip(hops: [Hop], book: Rulebook) -> List<Leg> {
+  var file: Text = "aircraft,from,departs,to,arrives,passengers,instruments\n"
+  for hop in hops {
+    file.add("{hop.kind},{hop.from},{time_of(hop.departs)},{hop.to},{time_of(hop.arrives)}")
+    for word in ["passengers", "instruments"] {
+      file.add(if hop.conditions.has(word) { ",yes" } else { ",no" })
+    }
+
+    file.add("\n")
+  }
+
+  sheets.read_trip(file, book)
+}
+
+fn Pilot.breaks(self, law: Law, hop: Hop) -> Bool {
+  var conditions = copy hop.conditions
+  if [hop.from, hop.to].any(place => @may_be_dark(place, hop.departs, hop.arrives)) {
+    conditions.push("night")
+  }
+
+  for day in day_of(hop.departs)..=day_of(hop.arrives) {
+    if law.governs(hop.kind, conditions) and not @obeys(law, day) { return true }
+  }
+
+  false
+}
+
+test "each leg fails just the rules that she'd break on one of its days" (seed: u64) {
   var rng = random.new(seed)
   pilot = draw_pilot(edit rng)
   (log, book) = pilot.load()
   for _ in 0..10 {
-    kind = pick(edit rng, pilot.laws[0].kinds)
-    (from, to) = (draw_place(edit rng), draw_place(edit rng))
-    day = pilot.today + 2 + rng.below(30)
-    length = rng.below(6 * 60)
-    departs = draw_minute(edit rng, pilot.rows, day) - pick(edit rng, [0, length])
-    arrives = departs + length
-    (passengers, instruments) = (pick(edit rng, ["yes", "no"]), pick(edit rng, ["yes", "no"]))
+    hops = pilot.draw_trip(edit rng, pilot.today + 1, 30)
+    verdict = trip.review(log, book, load_trip(hops, book), date_of(pilot.today))
+    broken = hops.map(hop => pilot.laws.filter(law => pilot.breaks(law, hop)).map(law => law.name))
+    expect verdict.legs.map(leg => leg.unmet.map(each => each.rule.name)) == broken
+    expect verdict.is_covered() == broken.all(names => names.is_empty())
+  }
+}
 
-    var conditions = List<Text>()
-    if passengers == "yes" { conditions.push("passengers") }
-    if instruments == "yes" { conditions.push("instruments") }
-    if [from, to].any(place => pilot.may_be_dark(place, departs, arrives)) {
-      conditions.push("night")
-    }
-
-    legs = sheets.read_trip(
-      "aircraft,from,departs,to,arrives,passengers,instruments\n"
-        + "{kind},{from},{time_of(departs)},{to},{time_of(arrives)},{passengers},{instruments}",
-      book,
+test "a trip is refused just when a leg departs before today, or before today's flying" (
+  seed: u64,
+) {
+  var rng = random.new(seed)
+  pilot = draw_pilot(edit rng)
+  (log, book) = pilot.load()
+  logged = pilot.flights.filter(flight => flight.is_timed and day_of(flight.minute) == pilot.today)
+  for first_day in [pilot.today - 1, pilot.today] {
+    hops = pilot.draw_trip(edit rng, first_day, 2)
+    legs = load_trip(hops, book)
+    past = hops.find_where(
+      hop => day_of(hop.departs) < pilot.today or logged.any(flight => hop.departs < flight.minute)
     )
-    expect trip.review(log, book, legs, date_of(pilot.today)).is_covered()
-      == (pilot.may_fly(kind, conditions, day_of(departs))
-        and pilot.may_fly(kind, conditions, day_of(arrives)))
+    var refusal: trip.Problem? = none
+    _ = trip.review(log, book, legs, date_of(pilot.today)) catch e { refusal = e }
+    expect refusal == past.map(at => trip.Problem.in_the_past(at + 1))
   }
 }
 
