@@ -344,55 +344,107 @@ test "a trip is refused just when a leg departs before today, or before today's 
   }
 }
 
-// The task, flown as early or as late as it's allowed, or none if there's no night for it.
-fn Pilot.fly(self, task: Task, log: Logbook, today: Date, is_late: Bool) -> Flight? {
+// A task is one entry, as early or as late as it's allowed, or is spread over its dates.
+type Pace = early | late | spread
+
+// The flights for a task, or none if there's no time or no night for it.
+fn Pilot.fly(self, edit rng: Rng, task: Task, log: Logbook, pace: Pace) -> List<Flight>? {
+  place = pick(edit rng, places)
   windows = if task.need.at_night {
-    nights.outlook(log.darkness, "Nome", today, task, 60).chances
+    nights.outlook(log.darkness, place, date_of(@today), task, pick(edit rng, [10, 60])).chances
   } else {
-    [task.span()]
+    [task.span()].filter(span => span.begins < span.ends)
   }
 
-  since_1970 = if is_late {
-    (try windows.last()).ends.minutes - 1
-  } else {
-    (try windows.first()).begins.minutes
-  }
+  if windows.is_empty() { return none }
 
-  minute = since_1970 - day_zero.day_number() * day_length
-  Flight {
-    minute,
-    is_timed: true,
-    is_dark: is_dark(@rows, "Nome", minute),
-    place: "Nome",
-    kind: task.need.on[0],
-    activity: task.need.of[0],
-    count: task.missing,
+  List.filled_by(if pace == :spread { task.missing } else { 1 }, _ => {
+    since_1970 = match pace {
+      :early => windows[0].begins.minutes
+      :late => windows[windows.size - 1].ends.minutes - 1
+      :spread => {
+        window = pick(edit rng, windows)
+        window.begins.minutes + rng.below(window.minutes())
+      }
+    }
+
+    minute = since_1970 - day_zero.day_number() * day_length
+    Flight {
+      minute,
+      is_timed: true,
+      is_dark: is_dark(@rows, place, minute),
+      place,
+      kind: pick(edit rng, task.need.on),
+      activity: pick(edit rng, task.need.of),
+      count: if pace == :spread { 1 } else { task.missing },
+    }
+  })
+}
+
+fn Pilot.fly_all(self, edit rng: Rng, tasks: [Task], log: Logbook, pace: Pace) -> List<Flight>? {
+  var flights = List<Flight>()
+  for task in tasks { flights.append(try @fly(edit rng, task, log, pace)) }
+  flights
+}
+
+// The pilot at `minute`, with those of `flights` that came before it, and no other new flying.
+fn Pilot.at(self, minute: Int, flights: [Flight]) -> Pilot {
+  Pilot {
+    ..self,
+    today: day_of(minute),
+    flights: @flights.filter(flight => day_of(flight.minute) <= @today)
+      + flights.filter(flight => flight.minute < minute),
   }
 }
 
 test "flying the practice is enough, with no lapse unless she's warned of one" (
   seed: u64,
-  is_late: Bool,
+  pace: Pace,
 ) {
   var rng = random.new(seed)
   pilot = draw_pilot(edit rng)
   (log, book) = pilot.load()
-  today = date_of(pilot.today)
   through = if rng.below(2) == 0 { date_of(pilot.today + rng.below(60)) } else { none }
   for at, rule in book.rules {
-    plan = practice.to_keep(log, rule, today, through) else continue
+    plan = practice.to_keep(log, rule, date_of(pilot.today), through) else continue
     target = plan.target.day_number() - day_zero.day_number()
     expect not pilot.obeys(pilot.laws[at], target)
 
     for tasks in plan.choices {
-      flights = tasks.filter_map(task => pilot.fly(task, log, today, is_late))
-      if flights.size < tasks.size { continue }
-      earlier = pilot.flights.filter(flight => day_of(flight.minute) <= pilot.today)
-      later = Pilot { ..pilot, today: target, flights: earlier + flights }
-      is_unbroken = plan.standing is :current(last_day) and tasks.all(task => task.from <= last_day)
+      flights = pilot.fly_all(edit rng, tasks, log, pace) else continue
+      later = pilot.at((target + 1) * day_length, flights)
+      is_unbroken = plan.standing is :current(_) and plan.may_lapse_after(tasks) is none
       for day in (if is_unbroken { pilot.today } else { target })..=target {
         expect later.obeys(pilot.laws[at], day)
       }
     }
+  }
+}
+
+test "once a trip's practice is flown, each leg is covered as it departs" (seed: u64, pace: Pace) {
+  var rng = random.new(seed)
+  pilot = draw_pilot(edit rng)
+  (log, book) = pilot.load()
+  today = date_of(pilot.today)
+  first_day = pilot.today + 1 + rng.below(30)
+  length = 1 + rng.below(15)
+  hops = pilot.draw_trip(edit rng, first_day, length)
+  verdict = trip.review(log, book, load_trip(hops, book), today)
+  plans = trip.practice_for(verdict, log, book, today)
+  expect plans.is_empty() == verdict.is_covered()
+  if plans.is_empty() { return }
+
+  var flights = List<Flight>()
+  for plan in plans {
+    possible = plan.choices.filter_map(tasks => pilot.fly_all(edit rng, tasks, log, pace))
+    if possible.is_empty() { return }
+    flights.append(pick(edit rng, possible))
+  }
+
+  for hop in hops {
+    later = pilot.at(hop.departs, flights)
+    expect not later.laws.any(law => later.breaks(law, hop))
+    expect trip.review(later.load().0, book, load_trip([hop], book), date_of(later.today))
+      .is_covered()
   }
 }
