@@ -13,15 +13,15 @@ import ./trip { Leg }
 // Day 0 is just before a new year and a leap day. Every rule has lapsed by the last day.
 const day_zero = Date { year: 2027, month: 12, day: 20 }
 const days = 200
-const kinds: List<Text> = ["wheels", "floats", "skis"]
+pub const kinds: List<Text> = ["wheels", "floats", "skis"]
 const activities: List<Text> = ["landing", "approach"]
-const places: List<Text> = ["Bettles", "Nome"]
-const day_length = 24 * 60
+pub const places: List<Text> = ["Bettles", "Nome"]
+pub const day_length = 24 * 60
 
 // Days and minutes count from the start of day 0. If a row ends as it begins, it never gets dark.
-data Row { place: Text, day: Int, begins: Int, ends: Int }
+pub data Row { place: Text, day: Int, begins: Int, ends: Int }
 
-data Flight {
+pub data Flight {
   minute: Int,
   is_timed: Bool,
   is_dark: Bool,
@@ -31,7 +31,7 @@ data Flight {
   count: Int,
 }
 
-data Demand {
+pub data Demand {
   count: Int,
   activity: Text,
   kinds: List<Text>,
@@ -40,15 +40,15 @@ data Demand {
   in_months: Bool,
 }
 
-data Law { name: Text, kinds: List<Text>, when: List<Text>, ways: List<List<Demand>> }
+pub data Law { name: Text, kinds: List<Text>, when: List<Text>, ways: List<List<Demand>> }
 
-data Pilot { today: Int, flights: List<Flight>, rows: List<Row>, laws: List<Law> }
+pub data Pilot { today: Int, flights: List<Flight>, rows: List<Row>, laws: List<Law> }
 
-fn date_of(day: Int) -> Date { day_zero.plus_days(day) else panic("off the calendar") }
+pub fn date_of(day: Int) -> Date { day_zero.plus_days(day) else panic("off the calendar") }
 
-fn day_of(minute: Int) -> Int { minute.floor_div(day_length) }
+pub fn day_of(minute: Int) -> Int { minute.floor_div(day_length) }
 
-fn time_of(minute: Int) -> Text {
+pub fn time_of(minute: Int) -> Text {
   hour = minute.floor_mod(day_length) / 60
   "{date_of(day_of(minute))} {hour.zero_pad(2)}:{minute.floor_mod(60).zero_pad(2)}"
 }
@@ -57,7 +57,7 @@ fn is_dark(rows: [Row], place: Str, minute: Int) -> Bool {
   rows.any(row => row.begins <= minute < row.ends and row.place == place)
 }
 
-fn pick<T: Owned + Copy>(edit rng: Rng, items: [T]) -> T {
+pub fn pick<T: Owned + Copy>(edit rng: Rng, items: [T]) -> T {
   rng.choice(items) else panic("nothing to pick")
 }
 
@@ -122,7 +122,7 @@ fn draw_minute(edit rng: Rng, rows: [Row], day: Int) -> Int {
   pick(edit rng, edges) + rng.below(3) - 1
 }
 
-fn draw_pilot(edit rng: Rng) -> Pilot {
+pub fn draw_pilot(edit rng: Rng) -> Pilot {
   rows = draw_rows(edit rng)
   flights = List.filled_by(rng.below(120), _ => {
     day = rng.below(90)
@@ -148,31 +148,31 @@ fn draw_place(edit rng: Rng) -> Text {
   if rng.below(12) == 0 { "Wild Lake" } else { pick(edit rng, places) }
 }
 
-fn Pilot.meets(self, demand: Demand, day: Int) -> Bool {
-  // Walk back over the days, or over this month and that many whole ones before it.
-  var first = day - demand.length
-  if demand.in_months {
-    first = day + 1
-    for _ in 0..=demand.length {
-      first -= 1
-      while date_of(first).day != 1 { first -= 1 }
-    }
-  }
+// Walks back over the days, or over this month and that many whole ones before it.
+pub fn Demand.first_day(self, day: Int) -> Int {
+  if not @in_months { return day - @length }
 
+  var first = day + 1
+  for _ in 0..=@length { first -= date_of(first - 1).day }
+  first
+}
+
+pub fn Pilot.credit(self, demand: Demand, day: Int) -> Int {
+  first = demand.first_day(day)
   counted = @flights.filter(
     flight => first <= day_of(flight.minute) <= min(day, @today)
       and flight.activity == demand.activity
       and demand.kinds.has(flight.kind)
       and (not demand.at_night or flight.is_timed and flight.is_dark)
   )
-  counted.sum(flight => flight.count) >= demand.count
+  counted.sum(flight => flight.count)
 }
 
-fn Pilot.obeys(self, law: Law, day: Int) -> Bool {
-  law.ways.any(way => way.all(demand => @meets(demand, day)))
+pub fn Pilot.obeys(self, law: Law, day: Int) -> Bool {
+  law.ways.any(way => way.all(demand => @credit(demand, day) >= demand.count))
 }
 
-fn Law.governs(self, kind: Str, conditions: [Text]) -> Bool {
+pub fn Law.governs(self, kind: Str, conditions: [Text]) -> Bool {
   @kinds.has(kind) and @when.all(word => conditions.has(word))
 }
 
@@ -180,7 +180,7 @@ fn Pilot.may_fly(self, kind: Str, conditions: [Text], day: Int) -> Bool {
   @laws.all(law => not law.governs(kind, conditions) or @obeys(law, day))
 }
 
-fn Pilot.standing(self, kind: Str, conditions: [Text]) -> Standing {
+pub fn Pilot.standing(self, kind: Str, conditions: [Text]) -> Standing {
   var day = @today
   while day < days and @may_fly(kind, conditions, day) { day += 1 }
   if day > @today { return :current(date_of(day - 1)) }
@@ -191,7 +191,7 @@ fn Pilot.standing(self, kind: Str, conditions: [Text]) -> Standing {
   :never_held
 }
 
-fn Pilot.has_row(self, place: Str, day: Int) -> Bool {
+pub fn Pilot.has_row(self, place: Str, day: Int) -> Bool {
   @rows.any(row => row.day == day and row.place == place)
 }
 
@@ -200,6 +200,10 @@ fn Pilot.may_be_dark(self, place: Str, first: Int, last: Int) -> Bool {
     if not @has_row(place, day) { return true }
   }
 
+  @is_ever_dark(place, first, last)
+}
+
+pub fn Pilot.is_ever_dark(self, place: Str, first: Int, last: Int) -> Bool {
   near = @rows.filter(row => day_of(first) - 3 <= row.day <= day_of(last) + 3)
   for minute in first..=last {
     if is_dark(near, place, minute) { return true }
@@ -222,7 +226,7 @@ fn Law.json(self) -> Text {
     + "\"when\": {quoted(@when)}, \"any_of\": [{ways.join(",")}]}"
 }
 
-fn Pilot.load(self) -> (Logbook, Rulebook) {
+pub fn Pilot.load(self) -> (Logbook, Rulebook) {
   book = Rulebook.parse(
     "\{\"aircraft\": {quoted(kinds)}, \"activities\": {quoted(activities)}, "
       + "\"rules\": [{@laws.map(law => law.json()).join(",")}]}"
@@ -257,7 +261,7 @@ test "each privilege's standing is the one that walking through the days finds" 
   }
 }
 
-data Hop {
+pub data Hop {
   kind: Text,
   from: Text,
   departs: Int,
@@ -267,7 +271,7 @@ data Hop {
 }
 
 // The legs are in no order, and may overlap. Each departs after the day before `first_day`.
-fn Pilot.draw_trip(self, edit rng: Rng, first_day: Int, length: Int) -> List<Hop> {
+pub fn Pilot.draw_trip(self, edit rng: Rng, first_day: Int, length: Int) -> List<Hop> {
   conditions: List<Text> = ["passengers", "instruments"]
   List.filled_by(1 + rng.below(4), _ => {
     day = first_day + rng.below(length)
@@ -285,7 +289,7 @@ fn Pilot.draw_trip(self, edit rng: Rng, first_day: Int, length: Int) -> List<Hop
   })
 }
 
-fn load_trip(hops: [Hop], book: Rulebook) -> List<Leg> {
+pub fn load_trip(hops: [Hop], book: Rulebook) -> List<Leg> {
   var file: Text = "aircraft,from,departs,to,arrives,passengers,instruments\n"
   for hop in hops {
     file.add("{hop.kind},{hop.from},{time_of(hop.departs)},{hop.to},{time_of(hop.arrives)}")
@@ -299,12 +303,17 @@ fn load_trip(hops: [Hop], book: Rulebook) -> List<Leg> {
   sheets.read_trip(file, book)
 }
 
-fn Pilot.breaks(self, law: Law, hop: Hop) -> Bool {
+pub fn Pilot.conditions(self, hop: Hop) -> List<Text> {
   var conditions = copy hop.conditions
   if [hop.from, hop.to].any(place => @may_be_dark(place, hop.departs, hop.arrives)) {
     conditions.push("night")
   }
 
+  conditions
+}
+
+pub fn Pilot.breaks(self, law: Law, hop: Hop) -> Bool {
+  conditions = @conditions(hop)
   for day in day_of(hop.departs)..=day_of(hop.arrives) {
     if law.governs(hop.kind, conditions) and not @obeys(law, day) { return true }
   }
