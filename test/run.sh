@@ -39,5 +39,15 @@ done
 expect_exit 2 "$PROGRAM" missing calendar
 expect_text err 'no such file or folder'
 
+# Neither a slip in the arguments nor a lost report may pass for a verdict on a trip.
+expect_exit 2 "$PROGRAM" "$example" trip "$example/trip.csv" --today 2027-05-15 --circuit 0
+expect_text err '--circuit'
+
+if [ -c /dev/full ]; then
+  expect_exit 3 sh -c '"$@" > /dev/full' sh \
+    "$PROGRAM" "$example" trip "$example/trip.csv" --today 2027-05-15
+  expect_text err 'output was lost'
+fi
+
 expect_exit 0 "$PROGRAM" --help
 expect_text out usage
