@@ -86,7 +86,6 @@ pub proof fn practice_covers_its_trip(
   prove every at, leg in legs {
     every rule in book.rules { allows(later, rule, leg, leg.departs.date()) }
   } by {
-    prove today <= leg.departs.date() <= leg.arrives.date()
     if verdict.legs[at].is_barred_by(rule) {
       prove every plan in trip.practice_for(verdict, log, book, today) {
         every way, choice in plan.choices {
@@ -118,7 +117,6 @@ pub proof fn practice_covers_its_trip(
         leg.departs.date(),
         leg.arrives.date(),
       )
-      met_on_arrival_allows(later, rule, leg)
     }
   }
 }
@@ -167,12 +165,6 @@ pub proof fn flying_a_choice_meets_its_rule(
   prove every task in plan.choices[at] {
     later.credit(task.need, now, plan.target) >= task.need.count
   } by {
-    prove task.deadline.date_before() <= now
-    sum_le(
-      flights,
-      flight => progress(flight, task, log.darkness, task.deadline.date_before()),
-      flight => progress(flight, task, log.darkness, now),
-    )
     flying_a_task_meets_its_need(log, task, today, plan.target, flights, later, now)
   }
 
@@ -199,11 +191,6 @@ pub proof fn flying_a_task_meets_its_need(
   claim later.credit(task.need, now, target) >= task.need.count
 
   credit_grows(log, task.need, today, flights, later, now, target)
-  sum_le(
-    flights,
-    flight => progress(flight, task, log.darkness, now),
-    flight => worth(flight, task.need, log.darkness, now, target),
-  )
 }
 
 proof fn flying_keeps_what_was_met(
@@ -218,12 +205,6 @@ proof fn flying_keeps_what_was_met(
   require is_logged(flights, log, later), today <= now <= day, is_met(log, rule, today, day)
 
   claim is_met(later, rule, now, day)
-
-  prove every way in rule.any_of {
-    every need in way.all_of { later.credit(need, now, day) >= log.credit(need, today, day) }
-  } by {
-    credit_grows(log, need, today, flights, later, now, day)
-  }
 }
 
 proof fn credit_grows(
