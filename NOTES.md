@@ -9,6 +9,12 @@
 - **Is a trip covered if a darkness table is missing?** Only if it would be covered at night.
 - **Can a long lapse always be mended by practice?** We take it that it can. The rules have no way
   to say "after six months' lapse only a check will do", as the FAA does for instruments.
+- **Does "no later night would do" mean within the task's dates?** We take it that it does. All of a
+  rule's tasks are due by its last day. So if a check ends the rule before the night landings
+  expire, a night between those two dates would also do, but isn't offered.
+- **Should a darkness row be refused if it isn't the night after its date's evening?** We accept any
+  window on its date or the next. So rows that overlap are offered as separate nights, and
+  this evening's darkness isn't offered if it's written in yesterday's row.
 
 ## Rules that must always hold
 1. My privilege holds through the last day that I'm shown and, without more flying, fails on the

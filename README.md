@@ -70,20 +70,43 @@ For any logbook, rules and tables, once they've been read:
 - A trip that isn't refused is covered if, and only if, each rule that applies to a leg is met on
   each date of that leg, and the verdict names just the rules that aren't. A night rule applies
   unless the tables show that it's never night at either end during the leg.
+- A trip is refused just when it has no legs, or a leg departs before today or before a time logged
+  today, or no rule governs a leg's aircraft.
 - Practice asks for just what will be missing on its target date, on dates that will still count
-  then, and flying a task meets its need. A trip's practice is due before each leg that fails the
-  rule, and lasts until that leg has arrived.
-- Each night that's found for a task is dark at that place for long enough, within the task's dates.
-  They're in order, and none from this evening on is left out.
+  then. By default the target is the first day on which the rule isn't met. Each task is due on the
+  rule's last day, or on the target if it can't be flown by then, and has at least a whole day.
+- Flying all the tasks of any one choice on their dates, in any number of entries, meets the rule on
+  the target date. If the rule is met today and there's no warning of a lapse, it's met on each day
+  in between too.
+- A trip has practice for just the rules that it fails. It's due as the first leg that fails the rule
+  departs, and lasts until the last such leg arrives. Once a choice for each rule is flown, each leg
+  is covered on the day that it departs. There may be no time or no darkness in which to fly it.
+- Each night that's found for a task is dark at that place for long enough, within the task's dates
+  and not before noon today, and what's flown in it counts toward the task. They're in order, none is
+  repeated, and none in the table's rows from today on is left out.
+- The nights picked to be shown are the last three. The date that each counts through is the last on
+  which its first minute still counts, and so holds for all of it. The night on which darkness
+  returns is the first after the task's dates with room for the whole need. A gap in the table is
+  flagged just when a row from today on that could fall in those dates is missing.
+
+The proofs take dates and times of day from Stet's `time`, and cover turning them into minutes. They
+stop at the library's answers. Those about flying the practice are in src/proved.stet.
 
 ## What's only tested
 
-- Reading the files, turning clock times into minutes, and listing the privileges.
-- The printed reports, including which three nights are shown, the date that each counts through,
-  and "Held back by".
-- The default target date for practice, that practice is due before its rule lapses, and the night
-  on which darkness returns.
-- The notes about missing darkness tables and entries that weren't counted.
+- Reading the files and the arguments, finding today's date, and the exit codes.
+- Listing the privileges, and "Held back by".
+- Putting the answers into words, including each printed date and warning, and the order of the
+  practice list.
+- The notes about a leg that lacks a darkness table, and entries that weren't counted.
 
-Standings, trips and practice are also compared with a day-by-day model on random pilots.
+Standings, trips and each line of the three reports are compared with a slow model on random pilots,
+in src/model.tests and src/report.tests. Their times cluster at dusk, dawn and midnight, their tables
+have gaps, and their trips have up to four legs. They also fly the practice that they're given.
 test/scale.sh runs each command on 200,000 entries.
+
+## What's checked at run time
+
+`practice.to_keep` panics if `through` is before today, and `practice.before` if its deadline is after
+its target date. The command refuses such a `--through` first. Indexes and arithmetic that aren't
+proved safe are checked as they run.
