@@ -73,11 +73,12 @@ For any logbook, rules and tables, once they've been read:
 - A trip is refused just when it has no legs, or a leg departs before today or before a time logged
   today, or no rule governs a leg's aircraft.
 - Practice asks for just what will be missing on its target date, on dates that will still count
-  then. By default the target is the first day on which the rule isn't met. Each task is due on the
-  rule's last day, or on the target if it can't be flown by then, and has at least a whole day.
-- Flying all the tasks of any one choice on their dates, in any number of entries, meets the rule on
-  the target date. If the rule is met today and there's no warning of a lapse, it's met on each day
-  in between too.
+  then.
+- For the `practice` command, the default target is the first day from today on that the rule isn't
+  met. Each task is due by the rule's last day, or by the target if it can't be flown by then, and has
+  at least a whole day. Flying all the tasks of any one choice on their dates, in any number of
+  entries, meets the rule on the target. If the rule is met today and there's no warning of a lapse,
+  it's met on each day in between too.
 - A trip has practice for just the rules that it fails. It's due as the first leg that fails the rule
   departs, and lasts until the last such leg arrives. Once a choice for each rule is flown, each leg
   is covered on the day that it departs. There may be no time or no darkness in which to fly it.
