@@ -183,6 +183,20 @@ test "a covered trip exits with 0, and says where it lacks a darkness table" wit
   })
 }
 
+test "ditto marks in a trip's remarks can't hide a leg that isn't covered" with scenarios {
+  with_example(() => {
+    write_file(
+      "trip.csv",
+      "aircraft,from,departs,to,arrives,passengers,instruments,remarks\n"
+        + "wheels,Bettles,2027-08-05 10:00,Fairbanks,2027-08-05 11:30,yes,no,Smith party\n"
+        + "wheels,Fairbanks,2027-08-05 14:00,Bettles,2027-08-05 15:30,yes,no,\"\n"
+        + "wheels,Bettles,2027-08-05 22:30,Fairbanks,2027-08-06 00:10,yes,no,\"\n",
+    )
+    expect run_command("me trip trip.csv --today 2027-05-15")
+      == refusal("trip.csv: a quote isn't closed, and hides the row after it, on line 3")
+  })
+}
+
 test "a trip that's empty, or that no rule governs, is refused" with scenarios {
   with_example(() => {
     write_trip("")
