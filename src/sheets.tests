@@ -1,3 +1,5 @@
+import random { Rng }
+import ./model { pick }
 import ./samples { dark, date, example_rules, flown }
 
 const logbook_header = "date,time,place,aircraft,activity,count\n"
@@ -74,4 +76,71 @@ test "a leg has to say whether it carries passengers, and can't go back in time"
   expect trip_error("{columns},pasengers,instruments\n{route},yes,no").contains("passengers")
   expect trip_error("{header}skis,Bettles,2027-05-20 23:00,Bettles,2027-05-20 01:00,yes,no")
     == "a leg can't arrive before it departs, on line 2"
+}
+
+type Sheet = logbook | darkness | trip
+
+fn Sheet.columns(self) -> Text {
+  match self {
+    :logbook => "date,time,place,aircraft,activity,count"
+    :darkness => "place,date,begins,ends"
+    :trip => "aircraft,from,departs,to,arrives,passengers,instruments"
+  }
+}
+
+fn Sheet.row(self, place: Str) -> Text {
+  match self {
+    :logbook => "2027-05-20,,{place},skis,landing,1"
+    :darkness => "{place},2027-05-20,,"
+    :trip => "skis,{place},2027-05-20 09:00,Bettles,2027-05-20 10:00,yes,no"
+  }
+}
+
+// The place of each row that's read.
+fn Sheet.read_places(self, text: Str) -> List<Text> {
+  match self {
+    :logbook => read_logbook(text, example_rules()).map(entry => entry.place)
+    :darkness => read_darkness(text).places()
+    :trip => read_trip(text, example_rules()).map(leg => leg.from)
+  }
+}
+
+const places: List<Text> = ["Bettles", "Nome", "Kotzebue", "Galena"]
+
+// A row for each of `places`. Each line has one of `remarks` in the same column, even the header.
+fn Sheet.draw(self, edit rng: Rng, remarks: [Text]) -> Text {
+  column = rng.below(@columns().count(",") + 2)
+  var text = Text()
+  for line in [@columns()] + places.map(place => @row(place)) {
+    var cells = line.split(',').map(cell => copy cell)
+    cells.insert(column, pick(edit rng, remarks))
+    text.add("{cells.join(",")}\n")
+  }
+
+  text
+}
+
+test "whatever quotes she types in her remarks, every row is read or the file is refused" (
+  sheet: Sheet,
+  seed: u64,
+) {
+  var rng = random.new(seed)
+  text = sheet.draw(edit rng, ["", "mail", "mail", `"`, `"`, `""`, `"big moose`, `snow 6"`])
+  found = sheet.read_places(text) catch _ { return }
+  expect found == places
+}
+
+test "remarks that a spreadsheet has quoted are accepted, even over several lines" (
+  sheet: Sheet,
+  seed: u64,
+) {
+  var rng = random.new(seed)
+  remarks: List<Text> = [
+    `"`,
+    "oil change\n2027-06-01, or sooner",
+    "Al, Bo, Cy, Di, Ed,\nfuel, oil, mail, dogs, sled",
+    "Al, Bo, Cy, Di, Ed, Flo, Gus, Hal, 2027-06-01",
+  ]
+  text = sheet.draw(edit rng, remarks.map(remark => "\"{remark.replace(`"`, `""`)}\""))
+  expect sheet.read_places(text) == places
 }
