@@ -31,6 +31,8 @@
 - A night window includes the minute at which it begins, and not the one at which it ends.
 - A darkness row is refused if it's repeated, ends before it begins, lasts over 24 hours, or doesn't
   fall on its date or the next.
+- A CSV file is refused if a quoted cell runs over several lines and has a date and a whole row's
+  commas, since that's how stray quotes, such as ditto marks, hide a row.
 - Places match by their exact spelling. An entry at a place or on a date with no table isn't night.
 - An entry's one time stands for its whole count. Landings on both sides of dusk need two rows.
 - A night entry also counts toward a need that doesn't ask for night.

@@ -17,13 +17,30 @@ pub BadRow is Shown {
 // Passes each row to `handle`, and adds the line's number to its failure.
 fn each_row<Row: csv.Csv + Owned, E: Shown>(text: Str, handle: fn(Row) fails E) {
   var reader = csv.named_reader(text, ',')
+  check_quotes(reader.names, reader.line)
   reader.rename_columns(name => name.trim().lower_ascii())
   while reader.next() {
+    check_quotes(reader.row, reader.line)
+
     // A spreadsheet writes an empty row as commas.
     if reader.row.all(cell => cell.is_blank()) { continue }
     row = reader.decode<Row>(csv.RecordOptions { trim_cells: true })
     handle(row) catch e { fail BadRow { line: reader.line, message: "{e}" } }
   }
+}
+
+// Two stray quotes, such as ditto marks, make one cell of all that's between them. A remark may
+// fairly run over several lines, so it's refused only if it has a row's commas and a date as well.
+fn check_quotes(cells: [Text], line: Int) {
+  for cell in cells {
+    if cell.has('\n') and cell.count(",") >= cells.size - 1 and has_a_date(cell) {
+      fail BadRow { line, message: "a quote isn't closed, and hides the row after it" }
+    }
+  }
+}
+
+fn has_a_date(text: Str) -> Bool {
+  text.replace(",", " ").words().any(word => Date.parse(word) is not none)
 }
 
 // The columns are date, time, place, aircraft, activity and count.
