@@ -79,6 +79,23 @@ test "practice comes most urgent first, with the last nights that are dark enoug
   })
 }
 
+test "a night isn't offered if its last landing would come as the darkness ends" with scenarios {
+  with_example(() => {
+    // On 30 June it's dark from 01:40 to 02:10, and a landing at 02:10 isn't a night landing.
+    expect run_command("me practice --today 2027-05-15 --through 2027-06-30 --at Fairbanks").stdout
+      .starts_with("""
+        Seaplane night landings (FAA): NEVER HELD
+          To meet it on 2027-06-30:
+            3 x takeoff at night on floats: from 2027-05-15 through 2027-06-30
+            3 x landing at night on floats: from 2027-05-15 through 2027-06-30
+              Last nights with enough darkness at Fairbanks:
+                2027-06-10 01:31 to 2027-06-10 02:10, which counts through 2027-09-08
+                2027-06-11 01:33 to 2027-06-11 02:08, which counts through 2027-09-09
+                2027-06-12 01:36 to 2027-06-12 02:07, which counts through 2027-09-10
+        """)
+  })
+}
+
 test "in midsummer, practice says when the darkness returns" with scenarios {
   with_example(() => {
     expect run_command("me practice --today 2027-06-15 --through 2027-06-15 --circuit 12")
