@@ -353,21 +353,24 @@ test "a trip is refused just when a leg departs before today, or before today's 
   }
 }
 
-// A task is one entry, as early or as late as it's allowed, or is spread over its dates.
-type Pace = early | late | spread
+// A task is one entry, as early or as late as it's allowed, or is spread over its dates. Or it's
+// circuits from the start of its shortest night, each logged as it lands.
+type Pace = early | late | spread | circuits
 
 // The flights for a task, or none if there's no time or no night for it.
 fn Pilot.fly(self, edit rng: Rng, task: Task, log: Logbook, pace: Pace) -> List<Flight>? {
   place = pick(edit rng, places)
+  circuit = if task.need.at_night { pick(edit rng, [10, 60]) } else { 0 }
   windows = if task.need.at_night {
-    nights.outlook(log.darkness, place, date_of(@today), task, pick(edit rng, [10, 60])).chances
+    nights.outlook(log.darkness, place, date_of(@today), task, circuit).chances
   } else {
     [task.span()].filter(span => span.begins < span.ends)
   }
 
-  if windows.is_empty() { return none }
+  shortest = try windows.min_by(window => window.minutes())
+  entries = if pace is :spread | :circuits { task.missing } else { 1 }
 
-  List.filled_by(if pace == :spread { task.missing } else { 1 }, _ => {
+  List.filled_by(entries, at => {
     since_1970 = match pace {
       :early => windows[0].begins.minutes
       :late => windows[windows.size - 1].ends.minutes - 1
@@ -375,6 +378,7 @@ fn Pilot.fly(self, edit rng: Rng, task: Task, log: Logbook, pace: Pace) -> List<
         window = pick(edit rng, windows)
         window.begins.minutes + rng.below(window.minutes())
       }
+      :circuits => shortest.begins.minutes + (at + 1) * circuit
     }
 
     minute = since_1970 - day_zero.day_number() * day_length
@@ -385,7 +389,7 @@ fn Pilot.fly(self, edit rng: Rng, task: Task, log: Logbook, pace: Pace) -> List<
       place,
       kind: pick(edit rng, task.need.on),
       activity: pick(edit rng, task.need.of),
-      count: if pace == :spread { 1 } else { task.missing },
+      count: task.missing / entries,
     }
   })
 }

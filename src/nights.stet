@@ -37,6 +37,15 @@ pub fn outlook(
   )
   claim if result.next is some(next) { next.begins >= task.deadline }
 
+  // If she takes off as a chance begins, even her last landing is at night and in time.
+  claim every chance in result.chances {
+    can_be_flown(chance.begins, task.missing * circuit, tables, place, task.span())
+  }
+
+  claim if result.next is some(next) {
+    can_be_flown(next.begins, task.need.count * circuit, tables, place, afterward(task))
+  }
+
   // A night may fall on its own date or the next.
   claim result.has_gaps == any day: Int {
     day >= today.day_number()
@@ -51,6 +60,21 @@ pub fn outlook(
     chances: chances(tables, place, today, task.span(), task.missing, circuit),
     next: chances(tables, place, today, afterward(task), task.need.count, circuit).first(),
     has_gaps: not tables.has_nights(place, first_night, last_night),
+  }
+}
+
+// It's night, and inside `span`, from the first takeoff through the landing that's `minutes` later.
+spec fn can_be_flown(
+  takeoff: ClockTime,
+  minutes: Int,
+  tables: Darkness,
+  place: Str,
+  span: Window,
+) -> Bool {
+  every moment: ClockTime {
+    if takeoff.minutes <= moment.minutes <= takeoff.minutes + minutes {
+      span.has(moment) and tables.is_in_a_window(place, moment)
+    }
   }
 }
 
