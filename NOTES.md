@@ -5,7 +5,8 @@
   1 January counts through 1 April (31 March in a leap year). If an insurer does count it, write
   the rule as `89 days`.
 - **What is "enough darkness"?** We take it to be one unbroken stretch of a night window, with room
-  for a circuit for each missing takeoff or landing. The pilot says how long a circuit takes.
+  for a circuit for each missing takeoff or landing, and the last landing before the stretch ends. So
+  three 10-minute circuits need 31 minutes. The pilot says how long a circuit takes.
 - **Is a trip covered if a darkness table is missing?** Only if it would be covered at night.
 - **Can a long lapse always be mended by practice?** We take it that it can. The rules have no way
   to say "after six months' lapse only a check will do", as the FAA does for instruments.

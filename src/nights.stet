@@ -117,7 +117,8 @@ pub fn Outlook.last_offers(self, within: Period) -> List<Offer> {
     .map(window => Offer { window, counts_through: within.last_day(window.begins.date()) })
 }
 
-// Whether `chance` is long enough, and is all that `span` has of one night from this evening on.
+// Whether `chance` outlasts `minutes` of flying, and is all that `span` has of one night from this
+// evening on.
 pub spec fn is_a_chance(
   chance: Window,
   tables: Darkness,
@@ -126,7 +127,7 @@ pub spec fn is_a_chance(
   span: Window,
   minutes: Int,
 ) -> Bool {
-  chance.ends.minutes - chance.begins.minutes >= minutes and any day: Int {
+  chance.ends.minutes - chance.begins.minutes > minutes and any day: Int {
     day >= today.day_number()
       and tables.night(place, day) is some(:dark(window))
       and chance.begins == max(max(window.begins, span.begins), clock.noon_of(today))
@@ -191,16 +192,21 @@ fn chances(
   ahead = Window { ..span, begins: max(span.begins, clock.noon_of(today)) }
   var found = tables.windows(place, today)
     .map(window => window.overlap(ahead))
-    .filter(window => window.minutes() / circuit >= circuits)
+    .filter(window => has_room(window, circuits, circuit))
     .sorted()
   found.dedup()
   prove every day: Int {
     if day >= today.day_number()
         and tables.night(place, day) is some(:dark(window))
-        and window.overlap(ahead).minutes() >= circuits * circuit {
+        and window.overlap(ahead).minutes() > circuits * circuit {
       found.has(window.overlap(ahead))
     }
   }
 
   found
+}
+
+// The last landing has to come before the window ends, since that minute isn't in it.
+fn has_room(window: Window, circuits: Count, circuit: CircuitMinutes) -> Bool {
+  (window.minutes() - 1) / circuit >= circuits
 }

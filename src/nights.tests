@@ -4,11 +4,11 @@ import ./samples { dark, date, moment, window }
 // The rows are out of order on purpose.
 fn summer() -> Darkness {
   var tables = Darkness.new()
-  tables.add("Bettles", date("2027-07-18"), dark("2027-07-19 01:50", "2027-07-19 02:20"))
+  tables.add("Bettles", date("2027-07-18"), dark("2027-07-19 01:50", "2027-07-19 02:21"))
   tables.add("Bettles", date("2027-07-17"), dark("2027-07-18 02:00", "2027-07-18 02:15"))
-  tables.add("Bettles", date("2027-05-25"), dark("2027-05-26 01:45", "2027-05-26 02:15"))
-  tables.add("Bettles", date("2027-05-24"), dark("2027-05-24 23:40", "2027-05-25 02:25"))
-  tables.add("Bettles", date("2027-05-26"), dark("2027-05-27 01:46", "2027-05-27 02:15"))
+  tables.add("Bettles", date("2027-05-25"), dark("2027-05-26 01:45", "2027-05-26 02:16"))
+  tables.add("Bettles", date("2027-05-24"), dark("2027-05-24 23:39", "2027-05-25 02:25"))
+  tables.add("Bettles", date("2027-05-26"), dark("2027-05-27 01:46", "2027-05-27 02:16"))
   tables.add("Bettles", date("2027-05-27"), :light)
   tables
 }
@@ -27,17 +27,17 @@ fn look(
 
 test "the last night is the last that has room for every circuit" {
   expect look(3, "2027-05-24", "2027-05-28 00:00").chances == [
-    window("2027-05-24 23:40", "2027-05-25 02:25"),
-    window("2027-05-26 01:45", "2027-05-26 02:15"),
+    window("2027-05-24 23:39", "2027-05-25 02:25"),
+    window("2027-05-26 01:45", "2027-05-26 02:16"),
   ]
   expect look(2, "2027-05-24", "2027-05-28 00:00").chances.last()
-    == window("2027-05-27 01:46", "2027-05-27 02:15")
+    == window("2027-05-27 01:46", "2027-05-27 02:16")
 }
 
 test "only the part of a night that's inside the task's dates counts" {
   expect look(3, "2027-05-24", "2027-05-25 00:00").chances.is_empty()
   expect look(2, "2027-05-24", "2027-05-25 00:00").chances
-    == [window("2027-05-24 23:40", "2027-05-25 00:00")]
+    == [window("2027-05-24 23:39", "2027-05-25 00:00")]
   expect look(3, "2027-05-25", "2027-05-26 00:00").chances
     == [window("2027-05-25 00:00", "2027-05-25 02:25")]
 }
@@ -71,7 +71,7 @@ test "a place with no table offers nothing, and has gaps" {
 test "darkness returns when there's enough for the whole need" {
   found = look(1, "2027-06-01", "2027-07-01 00:00")
   expect found.chances.is_empty()
-  expect found.next == window("2027-07-19 01:50", "2027-07-19 02:20")
+  expect found.next == window("2027-07-19 01:50", "2027-07-19 02:21")
 }
 
 test "a night that spans midnight counts from its first date" {

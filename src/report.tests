@@ -84,7 +84,7 @@ fn dark_stretches(pilot: Pilot, place: Str, span: Stretch, length: Int) -> List<
       ends: min(row.ends, span.ends),
     }
 
-    if row.place == place and row.day >= pilot.today and part.ends - part.begins >= length {
+    if row.place == place and row.day >= pilot.today and part.begins + length < part.ends {
       found.push_unique(part)
     }
   }
