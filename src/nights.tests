@@ -55,6 +55,15 @@ test "this morning isn't offered, even if it's in today's row" {
     == [window("2027-12-20 12:00", "2027-12-20 24:00")]
 }
 
+test "darkness that's still to come today is offered, even if it's in yesterday's row" {
+  // It's midwinter, and her clock is UTC.
+  var tables = Darkness.new()
+  tables.add("Bettles", date("2027-12-19"), dark("2027-12-20 00:30", "2027-12-20 20:30"))
+  tables.add("Bettles", date("2027-12-20"), dark("2027-12-21 00:30", "2027-12-21 20:30"))
+  expect look(3, "2027-12-20", "2027-12-21 00:00", "2027-12-20", tables).chances
+    == [window("2027-12-20 12:00", "2027-12-20 20:30")]
+}
+
 test "a night that two rows give is offered once" {
   var tables = Darkness.new()
   tables.add("Bettles", date("2027-05-25"), dark("2027-05-26 01:47", "2027-05-26 02:19"))
