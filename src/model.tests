@@ -91,8 +91,8 @@ fn draw_rows(edit rng: Rng) -> List<Row> {
     for day in -1..days {
       if has_gaps and rng.below(12) == 0 { continue }
 
-      // A few rows give the small hours under their own date.
-      hour = if rng.below(10) == 0 { 1 } else { 17 + rng.below(10) }
+      // A few rows give the small hours under their own date, and a few run past the next noon.
+      hour = if rng.below(5) == 0 { pick(edit rng, [1, 33]) } else { 17 + rng.below(10) }
       begins = day * day_length + hour * 60 + rng.below(60)
 
       // Many nights are within a minute of a whole number of circuits.

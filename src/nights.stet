@@ -117,8 +117,8 @@ pub fn Outlook.last_offers(self, within: Period) -> List<Offer> {
     .map(window => Offer { window, counts_through: within.last_day(window.begins.date()) })
 }
 
-// Whether `chance` outlasts `minutes` of flying, and is all that `span` has of one night from this
-// evening on.
+// Whether `chance` outlasts `minutes` of flying, and is all that `span` has of one night from noon
+// today on, whichever row gives it.
 pub spec fn is_a_chance(
   chance: Window,
   tables: Darkness,
@@ -128,8 +128,7 @@ pub spec fn is_a_chance(
   minutes: Int,
 ) -> Bool {
   chance.ends.minutes - chance.begins.minutes > minutes and any day: Int {
-    day >= today.day_number()
-      and tables.night(place, day) is some(:dark(window))
+    tables.night(place, day) is some(:dark(window))
       and chance.begins == max(max(window.begins, span.begins), clock.noon_of(today))
       and chance.ends == min(window.ends, span.ends)
   }

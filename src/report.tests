@@ -84,9 +84,7 @@ fn dark_stretches(pilot: Pilot, place: Str, span: Stretch, length: Int) -> List<
       ends: min(row.ends, span.ends),
     }
 
-    if row.place == place and row.day >= pilot.today and part.begins + length < part.ends {
-      found.push_unique(part)
-    }
+    if row.place == place and part.begins + length < part.ends { found.push_unique(part) }
   }
 
   found.sorted_by(part => (part.begins, part.ends))
