@@ -14,8 +14,7 @@
   rule's tasks are due by its last day. So if a check ends the rule before the night landings
   expire, a night between those two dates would also do, but isn't offered.
 - **Should a darkness row be refused if it isn't the night after its date's evening?** We accept any
-  window on its date or the next. So rows that overlap are offered as separate nights, and
-  this evening's darkness isn't offered if it's written in yesterday's row.
+  window on its date or the next. So rows that overlap are offered as separate nights.
 
 ## Rules that must always hold
 1. My privilege holds through the last day that I'm shown and, without more flying, fails on the
@@ -46,8 +45,8 @@
   today if it has. It's listed most urgent first.
 - Practice is due by the rule's last day, unless what's flown that early would be too old on the
   target date. Then it's due by the target date, with a warning that the rule may lapse in between.
-- Nights for practice are offered from this evening on, so not in the small hours of today. That
-  means today's row and those after it, from noon today. A stretch that two rows give is offered once.
+- Nights for practice are offered from noon today on, so not in the small hours of today. A stretch
+  that two rows give is offered once.
 - Takeoffs and landings share a circuit, so each has to fit the night by itself.
 - A leg is at night if it's dark at either end at any time from its departure through its arrival.
   To be by day, both ends need rows for its dates and the day before.

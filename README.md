@@ -84,7 +84,7 @@ For any logbook, rules and tables, once they've been read:
   is covered on the day that it departs. There may be no time or no darkness in which to fly it.
 - Each night that's found for a task is dark at that place for long enough, within the task's dates
   and not before noon today, and what's flown in it counts toward the task. They're in order, none is
-  repeated, and none in the table's rows from today on is left out.
+  repeated, and none in the table is left out.
 - The nights picked to be shown are the last three. The date that each counts through is the last on
   which its first minute still counts, and so holds for all of it. The night on which darkness
   returns is the first after the task's dates with room for the whole need. A gap in the table is

@@ -126,36 +126,28 @@ pub fn Darkness.is_ever_night(self, place: Str, first: ClockTime, last: ClockTim
 
 pub fn Darkness.places(self) -> List<Text> { @tables.keys() }
 
-// A place's night windows from the evening of `since` on, in no special order.
-pub fn Darkness.windows(self, place: Str, since: Date) -> List<Window> {
+// A place's night windows, in no special order.
+pub fn Darkness.windows(self, place: Str) -> List<Window> {
   claim every window in result {
-    any day: Int {
-      day >= since.day_number() and @night(place, day) == :dark(window)
-    }
+    any day: Int { @night(place, day) == :dark(window) }
   }
 
   claim every day: Int {
-    if day >= since.day_number() and @night(place, day) is some(:dark(window)) {
-      result.has(window)
-    }
+    if @night(place, day) is some(:dark(window)) { result.has(window) }
   }
 
   found = @tables.get(place) else return []
   var windows = List<Window>()
-  for day, night in found.nights {
+  for _, night in found.nights {
     invariant every window in windows {
-      any evening: Int {
-        evening >= since.day_number() and @night(place, evening) == :dark(window)
-      }
+      any evening: Int { @night(place, evening) == :dark(window) }
     }
 
     invariant every evening: Int {
-      if evening >= since.day_number() and @night(place, evening) is some(:dark(window)) {
-        _rest.has(evening) or windows.has(window)
-      }
+      if @night(place, evening) is some(:dark(window)) { _rest.has(evening) or windows.has(window) }
     }
 
-    if day >= since.day_number() and night is :dark(window) { windows.push(window) }
+    if night is :dark(window) { windows.push(window) }
   }
 
   windows

@@ -18,7 +18,7 @@ pub data Outlook {
   has_gaps: Bool,  // The table lacks some of the task's nights, which may be dark too.
 }
 
-// Nights are counted from this evening on, since this morning's darkness has probably gone.
+// Nights are counted from noon today on, since this morning's darkness has probably gone.
 pub fn outlook(
   tables: Darkness,
   place: Str,
@@ -186,17 +186,16 @@ fn chances(
 ) -> List<Window> {
   claim are_the_chances(result, tables, place, today, span, circuits * circuit)
 
-  // A table may give the small hours under their own date. Then today's row holds last night, and
-  // two rows may hold the same window.
+  // A row may hold darkness from its own date or the next. So its date doesn't say whether that has
+  // gone, and two rows may hold the same window.
   ahead = Window { ..span, begins: max(span.begins, clock.noon_of(today)) }
-  var found = tables.windows(place, today)
+  var found = tables.windows(place)
     .map(window => window.overlap(ahead))
     .filter(window => has_room(window, circuits, circuit))
     .sorted()
   found.dedup()
   prove every day: Int {
-    if day >= today.day_number()
-        and tables.night(place, day) is some(:dark(window))
+    if tables.night(place, day) is some(:dark(window))
         and window.overlap(ahead).minutes() > circuits * circuit {
       found.has(window.overlap(ahead))
     }
