@@ -121,6 +121,17 @@ test "in midsummer, practice says when the darkness returns" with scenarios {
   })
 }
 
+test "practice says when the darkness may return sooner than its table shows" with scenarios {
+  with_example(() => {
+    rows = darkness_file.utf8_lossy().lines().filter(row => not row.starts_with("Bettles,2027-07"))
+    write_file("me/darkness.csv", rows.join("\n"))
+    expect run_command("me practice --today 2027-06-15 --at Bettles").stdout.contains(
+      "        The next with room for 3 is 2027-08-02 00:42 to 2027-08-02 03:44.\n"
+        + "        There may be one sooner, on a date that's missing from its table.\n"
+    )
+  })
+}
+
 test "practice says when the tables run out" with scenarios {
   with_example(() => {
     expect run_command("me practice --today 2027-09-01").stdout.contains("missing from its table")
