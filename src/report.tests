@@ -90,6 +90,14 @@ fn dark_stretches(pilot: Pilot, place: Str, span: Stretch, length: Int) -> List<
   found.sorted_by(part => (part.begins, part.ends))
 }
 
+fn lacks_a_row(pilot: Pilot, place: Str, span: Stretch) -> Bool {
+  for day in max(pilot.today, day_of(span.begins) - 1)..=day_of(span.ends - 1) {
+    if not pilot.has_row(place, day) { return true }
+  }
+
+  false
+}
+
 fn night_lines(
   pilot: Pilot,
   demand: Demand,
@@ -105,6 +113,9 @@ fn night_lines(
       rest = Stretch { begins: max(span.begins, span.ends), ends: Int.max_value() }
       if dark_stretches(pilot, place, rest, demand.count * circuits.minutes).first() is some(next) {
         lines.push("The next with room for {demand.count} is {next.words()}.")
+        if lacks_a_row(pilot, place, Stretch { ..rest, ends: next.begins }) {
+          lines.push("There may be one sooner, on a date that's missing from its table.")
+        }
       }
     } else {
       lines.push("Last nights with enough darkness at {place}:")
@@ -116,11 +127,8 @@ fn night_lines(
       lines.push("{night.words()}, which counts through {date_of(last)}")
     }
 
-    for day in max(pilot.today, day_of(span.begins) - 1)..=day_of(span.ends - 1) {
-      if not pilot.has_row(place, day) {
-        lines.push("Some of those dates are missing from its table.")
-        break
-      }
+    if lacks_a_row(pilot, place, span) {
+      lines.push("Some of those dates are missing from its table.")
     }
   }
 
