@@ -88,7 +88,7 @@ For any logbook, rules and tables, once they've been read:
 - The nights picked to be shown are the last three. The date that each counts through is the last on
   which its first minute still counts, and so holds for all of it. The night on which darkness
   returns is the first after the task's dates with room for the whole need. A gap in the table is
-  flagged just when a row from today on that could fall in those dates is missing.
+  flagged just when a row from today on is missing that could fall in those dates, or before that night.
 
 The proofs take dates and times of day from Stet's `time`, and cover turning them into minutes. They
 stop at the library's answers. Those about flying the practice are in src/proved.stet.

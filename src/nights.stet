@@ -15,7 +15,8 @@ pub data Outlook {
   chances: List<Window>,
   // The first after the deadline. By then more may expire, so it fits the whole need.
   next: Window?,
-  has_gaps: Bool,  // The table lacks some of the task's nights, which may be dark too.
+  has_gaps: Bool,              // The table lacks some of the task's nights, which may be dark too.
+  has_gaps_before_next: Bool,  // So darkness may return sooner than `next`.
 }
 
 // Nights are counted from noon today on, since this morning's darkness has probably gone.
@@ -46,21 +47,37 @@ pub fn outlook(
     can_be_flown(next.begins, task.need.count * circuit, tables, place, afterward(task))
   }
 
-  // A night may fall on its own date or the next.
-  claim result.has_gaps == any day: Int {
-    day >= today.day_number()
-      and day + 1 >= task.from.day_number()
-      and day * 24 * 60 < task.deadline.minutes
-      and tables.night(place, day) is none
-  }
+  claim result.has_gaps == is_a_row_missing(tables, place, today, task.span())
+  claim result.has_gaps_before_next
+    == (result.next is some(next)
+      and is_a_row_missing(tables, place, today, Window { ..afterward(task), ends: next.begins }))
 
-  first_night = max(today.day_number(), task.from.day_number() - 1)
-  last_night = (task.deadline.minutes - 1).floor_div(clock.minutes_a_day)
+  later = afterward(task)
+  next = chances(tables, place, today, later, task.need.count, circuit).first()
   Outlook {
     chances: chances(tables, place, today, task.span(), task.missing, circuit),
-    next: chances(tables, place, today, afterward(task), task.need.count, circuit).first(),
-    has_gaps: not tables.has_nights(place, first_night, last_night),
+    next,
+    has_gaps: has_gaps(tables, place, today, task.span()),
+    has_gaps_before_next: next is some(night)
+      and has_gaps(tables, place, today, Window { ..later, ends: night.begins }),
   }
+}
+
+// Whether the table lacks a row from today on that could fall in `span`. A night may fall on its
+// own date or the next.
+spec fn is_a_row_missing(tables: Darkness, place: Str, today: Date, span: Window) -> Bool {
+  any day: Int {
+    day >= today.day_number()
+      and span.begins.minutes < (day + 2) * 24 * 60
+      and day * 24 * 60 < span.ends.minutes
+      and tables.night(place, day) is none
+  }
+}
+
+fn has_gaps(tables: Darkness, place: Str, today: Date, span: Window) -> Bool {
+  first_night = max(today.day_number(), span.begins.day_number() - 1)
+  last_night = (span.ends.minutes - 1).floor_div(clock.minutes_a_day)
+  not tables.has_nights(place, first_night, last_night)
 }
 
 // It's night, and inside `span`, from the first takeoff through the landing that's `minutes` later.

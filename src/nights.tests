@@ -74,7 +74,7 @@ test "a night that two rows give is offered once" {
 
 test "a place with no table offers nothing, and has gaps" {
   expect look(3, "2027-05-24", "2027-05-28 00:00", tables: Darkness.new())
-    == Outlook { chances: [], next: none, has_gaps: true }
+    == Outlook { chances: [], next: none, has_gaps: true, has_gaps_before_next: false }
 }
 
 test "darkness returns when there's enough for the whole need" {

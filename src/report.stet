@@ -141,6 +141,9 @@ fn describe_nights(task: Task, tables: Darkness, today: Date, circuits: Circuits
       text.add("      {place} has no night with enough darkness in that time.\n")
       if outlook.next is some(next) {
         text.add("        The next with room for {task.need.count} is {describe_window(next)}.\n")
+        if outlook.has_gaps_before_next {
+          text.add("        There may be one sooner, on a date that's missing from its table.\n")
+        }
       }
     } else {
       text.add("      Last nights with enough darkness at {place}:\n")
