@@ -52,3 +52,7 @@ test "a lapsed privilege's last day is one on which it really held" {
   late_review = [review("2027-05-01")] + circuits("2027-01-01", "wheels", 3)
   expect standing(late_review, "wheels", :passengers, "2027-07-01") == :never_held
 }
+
+test "an aircraft kind that no rule governs is refused, and isn't current for ever" {
+  expect standing([], each("float", "simulator"), :passengers, "2027-05-01") fails _
+}
