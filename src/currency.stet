@@ -43,6 +43,9 @@ pub type Standing =
 pub fn Standing.covers(self, day: Date) -> Bool { self is :current(last_day) and day <= last_day }
 
 pub fn of_privilege(log: Logbook, book: Rulebook, privilege: Privilege, today: Date) -> Standing {
+  // She's never told that she's current in an aircraft that the rules say nothing about.
+  claim succeeds == any rule in book.rules { rule.aircraft.has(privilege.aircraft) }
+
   claim every day: Date {
     if day >= today {
       holds(log, book, privilege, today, day) == result.covers(day)
