@@ -54,7 +54,7 @@ No module but src/main.stet reads a file or the clock. src/model.tests uses all 
 |-|-|
 | `Rulebook.parse(json)` | the rules |
 | `Logbook.new(sheets.read_logbook(csv, book), sheets.read_darkness(csv))` | the logbook, with its tables |
-| `currency.of_privilege(log, book, privilege, today)` | the last day, for each of `book.privileges()` |
+| `currency.of_privilege(log, book, privilege, today)` | the last day of a privilege, such as one of `book.privileges()` |
 | `trip.review(log, book, legs, today)` | whether each leg is covered |
 | `practice.to_keep(log, rule, today, through)` | the tasks that meet a rule |
 | `nights.outlook(log.darkness, place, today, task, minutes)` | the nights that have room for a task |
@@ -64,7 +64,8 @@ No module but src/main.stet reads a file or the clock. src/model.tests uses all 
 For any logbook, rules and tables, once they've been read:
 
 - A privilege holds from today through its reported last day and, without more flying, on no day
-  after. One that has lapsed held on the day that's reported and never since.
+  after. One that has lapsed held on the day that's reported and never since. Asking about an
+  aircraft kind is refused just when no rule governs it.
 - An entry counts toward a need only if it's dated today or earlier, is recent enough, and is in an
   aircraft kind that the need allows. It counts as night only inside a window of its own place.
 - A trip that isn't refused is covered if, and only if, each rule that applies to a leg is met on

@@ -42,27 +42,37 @@ pub type Standing =
 // Whether the standing says that it holds on `day`, which is today or later.
 pub fn Standing.covers(self, day: Date) -> Bool { self is :current(last_day) and day <= last_day }
 
-pub fn of_privilege(log: Logbook, book: Rulebook, privilege: Privilege, today: Date) -> Standing {
+pub data NoRules { aircraft: Text }
+
+pub NoRules is Shown {
+  fn text(self) -> Text { "no rule governs the aircraft {@aircraft}" }
+}
+
+pub fn of_privilege(log: Logbook, book: Rulebook, privilege: Privilege, today: Date) -> Standing
+    fails NoRules {
   // She's never told that she's current in an aircraft that the rules say nothing about.
   claim succeeds == any rule in book.rules { rule.aircraft.has(privilege.aircraft) }
 
-  claim every day: Date {
-    if day >= today {
-      holds(log, book, privilege, today, day) == result.covers(day)
+  claim if succeeds {
+    every day: Date {
+      if day >= today {
+        holds(log, book, privilege, today, day) == result.covers(day)
+      }
     }
   }
 
-  claim if result is :current(last_day) { last_day >= today }
-  claim if result is :lapsed(last_day) {
+  claim if succeeds and result is :current(last_day) { last_day >= today }
+  claim if succeeds and result is :lapsed(last_day) {
     last_day < today and holds(log, book, privilege, today, last_day) and every day: Date {
       if day > last_day { not holds(log, book, privilege, today, day) }
     }
   }
 
-  claim if result is :never_held {
+  claim if succeeds and result is :never_held {
     every day: Date { not holds(log, book, privilege, today, day) }
   }
 
+  if not book.has_rules_for(privilege.aircraft) { fail NoRules { aircraft: privilege.aircraft } }
   of_rules(log, book.rules_for(privilege), today)
 }
 

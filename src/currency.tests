@@ -54,5 +54,5 @@ test "a lapsed privilege's last day is one on which it really held" {
 }
 
 test "an aircraft kind that no rule governs is refused, and isn't current for ever" {
-  expect standing([], each("float", "simulator"), :passengers, "2027-05-01") fails _
+  expect standing([], each("float", "simulator"), :passengers, "2027-05-01") fails NoRules { .. }
 }

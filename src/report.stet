@@ -14,7 +14,10 @@ import ./trip { LegVerdict, Verdict }
 pub fn calendar(log: Logbook, book: Rulebook, today: Date) -> Text {
   var rows: List<List<Text>> = [["Privilege", "On {today}", "Held back by"]]
   for privilege in book.privileges() {
-    standing = currency.of_privilege(log, book, privilege, today)
+    standing = currency.of_privilege(log, book, privilege, today) catch _ {
+      panic("each listed privilege comes from a rule")
+    }
+
     limits = book.rules_for(privilege)
       .filter(rule => is_limit(currency.of_rule(log, rule, today), standing))
     rows.push(["{privilege}", describe(standing), limits.map(rule => title(rule)).join(", ")])

@@ -87,6 +87,10 @@ pub fn Rulebook.check_activity(self, activity: Str) {
   if not @activities.has(activity) { fail UnknownWord { word: activity, list: "activities" } }
 }
 
+pub fn Rulebook.has_rules_for(self, aircraft: Str) -> Bool {
+  @rules.any(rule => rule.aircraft.has(aircraft))
+}
+
 // The rules that all have to be met for a privilege to hold.
 pub fn Rulebook.rules_for(self, privilege: Privilege) -> List<Rule> {
   claim every rule in @rules {

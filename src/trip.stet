@@ -117,8 +117,7 @@ pub fn review(log: Logbook, book: Rulebook, legs: [Leg], today: Date) -> Verdict
   if legs.find_where(leg => leg.departs < earliest) is some(at) { fail :in_the_past(at + 1) }
 
   // Such a leg would always be covered.
-  if legs.find_where(leg => not book.rules.any(rule => rule.aircraft.has(leg.aircraft)))
-      is some(at) {
+  if legs.find_where(leg => not book.has_rules_for(leg.aircraft)) is some(at) {
     fail :no_rules(at + 1)
   }
 
