@@ -48,7 +48,9 @@ The folder holds the first three. All of their times have to be on the same cloc
 
 ## The library
 
-No module but src/main.stet reads a file or the clock. src/model.tests uses all of these:
+Add it to your project with `stet add THIS_FOLDER/src pilot/currency`. Then import `pilot/currency`,
+and its other modules by names such as `pilot/currency/trip`. It reads no file and no clock.
+test/library.sh has a small program that uses all of these:
 
 | Call | Gives |
 |-|-|

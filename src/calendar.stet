@@ -1,8 +1,11 @@
 // The periods that rules look back over, counted in days or in calendar months.
+
+pub module
+
 import time { Date }
 
-pub const end_of_calendar = Date { year: 9999, month: 12, day: 31 }
-pub const start_of_calendar = Date { year: 0, month: 1, day: 1 }
+pub const end_of_calendar: Date = Date { year: 9999, month: 12, day: 31 }
+pub const start_of_calendar: Date = Date { year: 0, month: 1, day: 1 }
 
 pub type Period = days(Size) | calendar_months(Size)
 

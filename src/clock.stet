@@ -1,4 +1,7 @@
 // Times on the pilot's clock. There are no time zones: all of her files keep the same clock.
+
+pub module
+
 import time { Date, TimeOfDay }
 import ./calendar
 

@@ -1,4 +1,7 @@
 // When rules are met, and the last day of a privilege.
+
+pub module
+
 import time { Date }
 import ./calendar
 import ./logbook { Logbook }

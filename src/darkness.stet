@@ -1,4 +1,7 @@
 // Darkness tables: for each place and each night, the window that counts as night.
+
+pub module
+
 import time { Date }
 import ./clock { ClockTime, minutes_a_day }
 

@@ -1,4 +1,7 @@
 // What the pilot has flown, and how much of it counts toward a need.
+
+pub module
+
 import csv
 import time { Date, TimeOfDay }
 import ./calendar { is_recent }

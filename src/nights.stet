@@ -1,4 +1,7 @@
 // The nights that have enough darkness for night practice.
+
+pub module
+
 import time { Date }
 import ./calendar { Period, is_recent }
 import ./clock { ClockTime }

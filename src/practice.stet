@@ -1,4 +1,7 @@
 // The flying that it takes to meet a rule on a given day.
+
+pub module
+
 import time { Date }
 import ./calendar { is_recent }
 import ./clock { ClockTime }

@@ -1,4 +1,7 @@
 // The recent-experience rules of a regulator or an insurer, and the privileges that they govern.
+
+pub module
+
 import json { Json }
 import ./calendar { Period }
 
@@ -66,7 +69,7 @@ pub UnknownWord is Shown {
 }
 
 // Reads a rules file. A field that isn't known is refused, since it may be a misspelled `at_night`.
-pub fn Rulebook.parse(source: [u8]) -> Rulebook {
+pub fn Rulebook.parse(source: [u8]) -> Rulebook fails json.Error | UnknownWord {
   book = json.decode_strict<Rulebook>(source)
   for rule in book.rules {
     for kind in rule.aircraft { book.check_aircraft(kind) }
@@ -79,11 +82,11 @@ pub fn Rulebook.parse(source: [u8]) -> Rulebook {
   book
 }
 
-pub fn Rulebook.check_aircraft(self, kind: Str) {
+pub fn Rulebook.check_aircraft(self, kind: Str) fails UnknownWord {
   if not @aircraft.has(kind) { fail UnknownWord { word: kind, list: "aircraft" } }
 }
 
-pub fn Rulebook.check_activity(self, activity: Str) {
+pub fn Rulebook.check_activity(self, activity: Str) fails UnknownWord {
   if not @activities.has(activity) { fail UnknownWord { word: activity, list: "activities" } }
 }
 

@@ -1,4 +1,7 @@
 // Reads the pilot's CSV files. Columns are found by name, and any others are ignored.
+
+pub module
+
 import csv
 import time { Date }
 import ./clock { ClockTime }
@@ -44,7 +47,8 @@ fn has_a_date(text: Str) -> Bool {
 }
 
 // The columns are date, time, place, aircraft, activity and count.
-pub fn read_logbook(text: Str, book: Rulebook) -> List<Entry> {
+pub fn read_logbook(text: Str, book: Rulebook) -> List<Entry>
+    fails BadRow | csv.ParseError | csv.RecordError {
   var entries = List<Entry>()
   each_row<Entry>(text, entry => {
     book.check_aircraft(entry.aircraft)
@@ -63,7 +67,7 @@ type Place = Text where not it.is_empty(), "can't be blank"
 NightRow is csv.Csv
 
 // The columns are place, date, begins and ends. Both times are empty if it never gets dark.
-pub fn read_darkness(text: Str) -> Darkness {
+pub fn read_darkness(text: Str) -> Darkness fails BadRow | csv.ParseError | csv.RecordError {
   var tables = Darkness.new()
   each_row<NightRow>(text, row => {
     night: Night = if row.begins is some(begins) and row.ends is some(ends) {
@@ -94,7 +98,8 @@ type Answer = yes | no
 LegRow is csv.Csv
 
 // The columns are aircraft, from, departs, to, arrives, passengers and instruments.
-pub fn read_trip(text: Str, book: Rulebook) -> List<Leg> {
+pub fn read_trip(text: Str, book: Rulebook) -> List<Leg>
+    fails BadRow | csv.ParseError | csv.RecordError {
   var legs = List<Leg>()
   each_row<LegRow>(text, row => {
     book.check_aircraft(row.aircraft)

@@ -1,4 +1,7 @@
 // Whether a planned trip is covered, on what has been flown so far.
+
+pub module
+
 import time { Date }
 import ./clock { ClockTime }
 import ./currency { Standing, is_met }
