@@ -7,12 +7,22 @@
 - **What is "enough darkness"?** We take it to be one unbroken stretch of a night window, with room
   for a circuit for each missing takeoff or landing, and the last landing before the stretch ends. So
   three 10-minute circuits need 31 minutes. The pilot says how long a circuit takes.
+- **Should a night have room for all of a choice's tasks at once?** We take it that they share their
+  circuits, as takeoffs and landings do, since the rules can't say which don't. So a rule that wants
+  three night landings on wheels and three on skis is offered a 32-minute night, which holds only one set.
+- **Should this morning's darkness be offered?** We know today's date but not the time, so nights are
+  offered from noon today on. With the example at 00:30 on 26 May, she's told that Bettles has no
+  night before July, though the last one begins at 01:47. It would take a `--now` to tell.
+- **Can one entry's time stand for its whole count?** We take it that it can, so landings on both
+  sides of dusk need two rows. Three landings logged at 02:06 all count as night, even if the
+  darkness began at 02:00. The alternative is a row for each night landing.
 - **Is a trip covered if a darkness table is missing?** Only if it would be covered at night.
 - **Can a long lapse always be mended by practice?** We take it that it can. The rules have no way
   to say "after six months' lapse only a check will do", as the FAA does for instruments.
 - **Does "no later night would do" mean within the task's dates?** We take it that it does. All of a
   rule's tasks are due by its last day. So if a check ends the rule before the night landings
-  expire, a night between those two dates would also do, but isn't offered.
+  expire, a night between those two dates would also do, but isn't offered. In summer that can leave
+  her with none. The alternative is a deadline for each task.
 - **Should a darkness row be refused if it isn't the night after its date's evening?** We accept any
   window on its date or the next. So rows that overlap are offered as separate nights.
 
@@ -33,8 +43,8 @@
   fall on its date or the next.
 - A CSV file is refused if a quoted cell runs over several lines and has a date and a whole row's
   commas, since that's how stray quotes, such as ditto marks, hide a row.
+- A file in the folder is refused if it's a link that leads out of the folder.
 - Places match by their exact spelling. An entry at a place or on a date with no table isn't night.
-- An entry's one time stands for its whole count. Landings on both sides of dusk need two rows.
 - A night entry also counts toward a need that doesn't ask for night.
 - An entry dated after today isn't counted.
 - Calendar months run to the end of the last month: a check on 14 November lasts 6 calendar months
@@ -45,9 +55,7 @@
   today if it has. It's listed most urgent first.
 - Practice is due by the rule's last day, unless what's flown that early would be too old on the
   target date. Then it's due by the target date, with a warning that the rule may lapse in between.
-- Nights for practice are offered from noon today on, so not in the small hours of today. A stretch
-  that two rows give is offered once.
-- Takeoffs and landings share a circuit, so each has to fit the night by itself.
+- A stretch of darkness that two rows give is offered once.
 - A leg is at night if it's dark at either end at any time from its departure through its arrival.
   To be by day, both ends need rows for its dates and the day before.
 - A trip's own legs give no experience.
