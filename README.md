@@ -25,9 +25,10 @@ The second asks how to stay current across the summer. Part of its answer is:
             2027-05-25 01:41 to 2027-05-25 02:24, which counts through 2027-08-23
             2027-05-26 01:47 to 2027-05-26 02:19, which counts through 2027-08-24
 
-`--circuit MINUTES` says how long a night takeoff and landing takes (10 by default). Without
-`--today` it's the machine's date, and without `--at` every place that has a table is listed. The
-exit code is 1 if a trip isn't covered, 2 for bad input and 3 if the output was lost.
+Nights are offered from noon today on, so after midnight, look at your table for what's left of
+tonight. `--circuit MINUTES` says how long a night takeoff and landing takes (10 by default).
+Without `--today` it's the machine's date, and without `--at` every place that has a table is
+listed. The exit code is 1 if a trip isn't covered, 2 for bad input and 3 if the output was lost.
 
 ## The files
 
@@ -39,7 +40,7 @@ The folder holds the first three. All of their times have to be on the same cloc
   `{"count": 3, "of": ["landing"], "on": ["wheels", "skis"], "at_night": true, "within": "90 days"}`,
   and `within` may also be like `"6 calendar months"`.
 - **logbook.csv** has `date,time,place,aircraft,activity,count`. Only night flying needs a time and
-  a place.
+  a place. An entry's time stands for its whole count, so don't put day and night flying in one row.
 - **darkness.csv** has `place,date,begins,ends`, with a row for the night that follows the evening of
   each date, as in `Bettles,2027-05-25,2027-05-26 01:47,2027-05-26 02:19`. Leave both times empty if
   it never gets dark.
@@ -78,20 +79,25 @@ For any logbook, rules and tables, once they've been read:
 - Practice asks for just what will be missing on its target date, on dates that will still count
   then.
 - For the `practice` command, the default target is the first day from today on that the rule isn't
-  met. Each task is due by the rule's last day, or by the target if it can't be flown by then, and has
-  at least a whole day. Flying all the tasks of any one choice on their dates, in any number of
-  entries, meets the rule on the target. If the rule is met today and there's no warning of a lapse,
-  it's met on each day in between too.
+  met. Each task has at least a whole day. It's due by the rule's last day, or by the target if the
+  rule has lapsed or what's flown that early would be too old.
+- Flying all the tasks of any one choice on their dates, in any number of entries, meets the rule on
+  the target. If the rule is met today and there's no warning of a lapse, it's met on each day in
+  between too.
 - A trip has practice for just the rules that it fails. It's due as the first leg that fails the rule
   departs, and lasts until the last such leg arrives. Once a choice for each rule is flown, each leg
-  is covered on the day that it departs. There may be no time or no darkness in which to fly it.
-- Each night that's found for a task is dark at that place for long enough, within the task's dates
-  and not before noon today, and what's flown in it counts toward the task. They're in order, none is
-  repeated, and none in the table is left out.
+  is covered on the day that it departs.
+- If she takes off as an offered night begins, each of the task's circuits is at night and within
+  the task's dates, down to the last landing. The nights are in order, none is repeated, and none
+  that the table has from noon today on is left out.
 - The nights picked to be shown are the last three. The date that each counts through is the last on
-  which its first minute still counts, and so holds for all of it. The night on which darkness
-  returns is the first after the task's dates with room for the whole need. A gap in the table is
-  flagged just when a row from today on is missing that could fall in those dates, or before that night.
+  which its first minute still counts, and so holds for all of it.
+- The night on which darkness returns is the table's first after the task's dates with room for the
+  whole need. A gap is flagged just when the table lacks a row, from today on, that could fall in
+  the task's dates or before that night.
+
+Nothing proves that there's time or darkness in which to fly the practice. And a night has room for
+each task by itself, so two tasks that can't share circuits may need two nights.
 
 The proofs take dates and times of day from Stet's `time`, and cover turning them into minutes. They
 stop at the library's answers. Those about flying the practice are in src/proved.stet.
@@ -105,9 +111,10 @@ stop at the library's answers. Those about flying the practice are in src/proved
 - The notes about a leg that lacks a darkness table, and entries that weren't counted.
 
 Standings, trips and each line of the three reports are compared with a slow model on random pilots,
-in src/model.tests and src/report.tests. Their times cluster at dusk, dawn and midnight, their tables
-have gaps, and their trips have up to four legs. They also fly the practice that they're given.
-test/scale.sh runs each command on 200,000 entries.
+in src/model.tests and src/report.tests. Their times cluster at dusk, dawn and midnight, their
+tables have gaps, and their trips have up to four legs. They also fly the practice that they're
+given. Files with stray quotes are drawn in src/sheets.tests. test/scale.sh runs each command on
+200,000 entries.
 
 ## What's checked at run time
 
