@@ -79,6 +79,85 @@ test "practice comes most urgent first, with the last nights that are dark enoug
   })
 }
 
+fn need(count: Int, activity: Str, within: Str, at_night: Bool = false) -> Text {
+  "\{\"count\": {count}, \"of\": [\"{activity}\"], \"on\": [\"wheels\"], "
+    + "\"at_night\": {at_night}, \"within\": \"{within}\"}"
+}
+
+// Leaves her with one rule, which is met by all the needs of any of `ways`.
+fn write_rule(name: Str, ways: List<List<Text>>) {
+  any_of = ways.map(needs => "\{\"all_of\": [{needs.join(", ")}]}").join(", ")
+  write_file(
+    "me/rules.json",
+    `{"aircraft": ["wheels"], "activities": ["landing", "check", "approach", "hold"], "rules": [`
+      + "\{\"name\": \"{name}\", \"source\": \"insurer\", \"aircraft\": [\"wheels\"], "
+      + "\"when\": [\"{name.lower_ascii()}\"], \"any_of\": [{any_of}]}]}",
+  )
+}
+
+fn write_logbook(rows: List<Text>) {
+  write_file("me/logbook.csv", "date,time,place,aircraft,activity,count\n{rows.join("\n")}")
+}
+
+test "a check that ends the rule in June doesn't make August's landings due then" with scenarios {
+  with_example(() => {
+    write_rule("Night", [
+      [need(1, "check", "6 calendar months"), need(3, "landing", "90 days", at_night: true)],
+    ])
+    write_logbook(["2026-12-10,,,wheels,check,1", "2027-05-10,02:00,Bettles,wheels,landing,3"])
+    expect run_command("me practice --today 2027-06-10 --through 2027-09-01 --at Bettles")
+      == CommandResult {
+        stdout: """
+          Night (insurer): current through 2027-06-30
+            To meet it on 2027-09-01:
+              1 x check on wheels: from 2027-06-10 through 2027-06-30
+              3 x landing at night on wheels: from 2027-06-10 through 2027-08-08
+                Last nights with enough darkness at Bettles:
+                  2027-08-06 00:24 to 2027-08-06 04:01, which counts through 2027-11-04
+                  2027-08-07 00:20 to 2027-08-07 04:05, which counts through 2027-11-05
+                  2027-08-08 00:16 to 2027-08-08 04:09, which counts through 2027-11-06
+
+          """,
+      }
+  })
+}
+
+test "a lapse is warned of only for tasks that can't be flown by their own days" with scenarios {
+  with_example(() => {
+    write_rule("Instruments", [
+      [need(1, "check", "6 calendar months")],
+      [need(6, "approach", "6 calendar months"), need(1, "hold", "60 days")],
+      [
+        need(2, "landing", "30 days"),
+        need(1, "hold", "45 days"),
+        need(5, "approach", "6 calendar months"),
+      ],
+    ])
+    write_logbook([
+      "2026-12-10,,,wheels,check,1",
+      "2027-05-21,,,wheels,approach,4",
+      "2027-05-21,,,wheels,hold,1",
+      "2027-06-10,,,wheels,landing,2",
+    ])
+    expect run_command("me practice --today 2027-06-10 --through 2027-09-15") == CommandResult {
+      stdout: """
+        Instruments (insurer): current through 2027-06-30
+          To meet it on 2027-09-15:
+            1 x check on wheels: from 2027-06-10 through 2027-06-30
+          or else:
+            2 x approach on wheels: from 2027-06-10 through 2027-06-30
+            1 x hold on wheels: from 2027-07-17 through 2027-07-20
+          or else:
+            2 x landing on wheels: from 2027-08-16 through 2027-09-15
+            1 x hold on wheels: from 2027-08-01 through 2027-09-15
+            1 x approach on wheels: from 2027-06-10 through 2027-06-30
+            It may lapse in between, since what's flown by 2027-07-05 would be too old.
+
+        """,
+    }
+  })
+}
+
 test "a night isn't offered if its last landing would come as the darkness ends" with scenarios {
   with_example(() => {
     // On 30 June it's dark from 01:40 to 02:10, and a landing at 02:10 isn't a night landing.
