@@ -58,6 +58,12 @@ pub fn to_keep(log: Logbook, rule: Rule, today: Date, through: Date? = none) -> 
     }
   }
 
+  claim if result is some(plan) {
+    every choice in plan.choices {
+      is_the_warning(plan.may_lapse_after(choice), log, rule, choice, today)
+    }
+  }
+
   // She always has at least one whole day in which to fly it.
   claim if result is some(plan) {
     every choice in plan.choices {
@@ -126,12 +132,19 @@ pub spec fn is_exact(log: Logbook, task: Task, today: Date, target: Date) -> Boo
     }
 }
 
-// If the rule is still met when a task opens, she has just the days on which it's met. Otherwise
-// she has through the target date.
+// Whether a current rule can do without a task through `day`, which is today or later: the logbook
+// alone meets the rule then, or meets the task's need.
+pub spec fn can_wait(log: Logbook, rule: Rule, task: Task, today: Date, day: Date) -> Bool {
+  is_met(log, rule, today, today)
+    and (is_met(log, rule, today, day) or log.credit(task.need, today, day) >= task.need.count)
+}
+
+// If a task can wait until it opens, she has just the days through which it can wait. Otherwise she
+// has through the target date.
 pub spec fn is_due_before_lapse(log: Logbook, plan: Practice, task: Task, today: Date) -> Bool {
-  if is_met(log, plan.rule, today, task.from) {
+  if can_wait(log, plan.rule, task, today, task.from) {
     every day: Date {
-      if day < today or is_met(log, plan.rule, today, day) {
+      if day < today or can_wait(log, plan.rule, task, today, day) {
         clock.end_of(day) <= task.deadline
       } else {
         task.deadline <= clock.start_of(day)
@@ -140,6 +153,27 @@ pub spec fn is_due_before_lapse(log: Logbook, plan: Practice, task: Task, today:
   } else {
     task.deadline == clock.end_of(plan.target)
   }
+}
+
+// She's warned just when a current rule has tasks that can't wait until they open. The warning
+// names the last day through which all of those can wait.
+pub spec fn is_the_warning(
+  warning: Date?,
+  log: Logbook,
+  rule: Rule,
+  choice: [Task],
+  today: Date,
+) -> Bool {
+  (warning is not none)
+      == (is_met(log, rule, today, today)
+        and any task in choice { not can_wait(log, rule, task, today, task.from) })
+    and every day: Date {
+      if warning is some(last_day) and day >= today {
+        (day <= last_day) == every task in choice {
+          can_wait(log, rule, task, today, task.from) or can_wait(log, rule, task, today, day)
+        }
+      }
+    }
 }
 
 // Each way to meet the rule has its choice, with a task for each need that isn't met, and no

@@ -160,17 +160,25 @@ fn practice_lines(
   circuits: Circuits,
 ) -> List<Text> {
   lapse = first_lapse(pilot, [law])
+  is_current = lapse > pilot.today
   var lines: List<Text> = [heading(pilot, law), "To meet it on {date_of(target)}:"]
   for at, way in law.ways {
     if at > 0 { lines.push("or else:") }
-    var held_back = List<Text>(), may_lapse = false
+    var held_back = List<Text>(), missed_days = List<Int>()
     for demand in way {
       missing = demand.count - pilot.credit(demand, target)
       if missing <= 0 { continue }
       from = max(pilot.today, demand.first_day(target))
-      too_late = if from < lapse { lapse } else { target + 1 }
+
+      // A trip's warning goes by the rule's last day alone.
+      var own_day = lapse - 1
+      while is_current and departs is none and pilot.credit(demand, own_day + 1) >= demand.count {
+        own_day += 1
+      }
+
+      too_late = if from <= own_day { own_day + 1 } else { target + 1 }
       span = Stretch { begins: from * day_length, ends: departs else (too_late * day_length) }
-      if pilot.today < lapse <= from { may_lapse = true }
+      if is_current and own_day < from { missed_days.push(own_day) }
 
       // Tasks in a row that have the same nights share one list of them.
       offers: List<Text> = if demand.at_night {
@@ -185,10 +193,8 @@ fn practice_lines(
     }
 
     lines.extend(held_back)
-    if may_lapse {
-      lines.push(
-        "It may lapse in between, since what's flown by {date_of(lapse - 1)} would be too old."
-      )
+    if missed_days.min() is some(day) {
+      lines.push("It may lapse in between, since what's flown by {date_of(day)} would be too old.")
     }
   }
 
