@@ -19,10 +19,6 @@
 - **Is a trip covered if a darkness table is missing?** Only if it would be covered at night.
 - **Can a long lapse always be mended by practice?** We take it that it can. The rules have no way
   to say "after six months' lapse only a check will do", as the FAA does for instruments.
-- **Does "no later night would do" mean within the task's dates?** We take it that it does. All of a
-  rule's tasks are due by its last day. So if a check ends the rule before the night landings
-  expire, a night between those two dates would also do, but isn't offered. In summer that can leave
-  her with none. The alternative is a deadline for each task.
 - **Should a darkness row be refused if it isn't the night after its date's evening?** We accept any
   window on its date or the next. So rows that overlap are offered as separate nights.
 
@@ -32,7 +28,8 @@
 2. A landing is a night landing only inside the night window that I supplied for that place.
 3. My experience counts only in the aircraft kinds that the rule allows, and only once I've flown it.
 4. I'm never told that a trip is covered when a rule that governs one of its legs has lapsed.
-5. If I fly the practice that I'm given, on the dates that I'm given, it's enough.
+5. If I fly the practice that I'm given, on the dates that I'm given, it's enough: the rule is met on
+   the target. If it's met today and `practice` gave no warning, it's met on every day in between.
 6. A night that I'm offered for practice is dark for long enough, and no later one would do.
 
 ## Other rules
@@ -53,8 +50,13 @@
   rule for that kind whose conditions it has, whether the regulator's or the insurer's.
 - Without `--through`, practice is the least that meets a rule on the day that it would lapse, or
   today if it has. It's listed most urgent first.
-- Practice is due by the rule's last day, unless what's flown that early would be too old on the
-  target date. Then it's due by the target date, with a warning that the rule may lapse in between.
+- In `practice`, each task of a current rule has its own day: the rule's last day, or the last day on
+  which the logbook meets the task's need, whichever is later. It's due by that day, unless what's
+  flown by then would be too old on the target. Then it's due by the target, and its choice has a
+  warning that the rule may lapse in between, which names the earliest own day among such tasks.
+- In `practice`, the tasks of a rule that isn't current are due by the target, with no warning.
+- In `trip`, a choice has that warning if one of its tasks opens after a current rule's last day, and
+  the warning names that day.
 - A stretch of darkness that two rows give is offered once.
 - A leg is at night if it's dark at either end at any time from its departure through its arrival.
   To be by day, both ends need rows for its dates and the day before.

@@ -79,8 +79,10 @@ For any logbook, rules and tables, once they've been read:
 - Practice asks for just what will be missing on its target date, on dates that will still count
   then.
 - For the `practice` command, the default target is the first day from today on that the rule isn't
-  met. Each task has at least a whole day. It's due by the rule's last day, or by the target if the
-  rule has lapsed or what's flown that early would be too old.
+  met. Each task has at least a whole day. It's due by its own day: the last on which the logbook
+  alone meets either the rule or the task's need. It's due by the target if the rule isn't current, or
+  if what's flown by its own day would be too old. Just the choices with that last kind of task warn
+  of a lapse, and they name the earliest own day among those tasks.
 - Flying all the tasks of any one choice on their dates, in any number of entries, meets the rule on
   the target. If the rule is met today and there's no warning of a lapse, it's met on each day in
   between too.

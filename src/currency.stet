@@ -45,6 +45,10 @@ pub type Standing =
 // Whether the standing says that it holds on `day`, which is today or later.
 pub fn Standing.covers(self, day: Date) -> Bool { self is :current(last_day) and day <= last_day }
 
+pub fn Standing.current_through(self) -> Date? {
+  if self is :current(last_day) { last_day } else { none }
+}
+
 pub data NoRules { aircraft: Text }
 
 pub NoRules is Shown {

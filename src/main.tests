@@ -326,6 +326,19 @@ test "no practice is offered that would expire during a long trip" with scenario
   })
 }
 
+test "a trip's warning names the rule's last day, even if the task's need lasts longer"
+    with scenarios {
+  with_example(() => {
+    write_rule("Instruments", [[need(1, "check", "6 calendar months"), need(1, "hold", "60 days")]])
+    write_logbook(["2026-12-10,,,wheels,check,1", "2027-05-21,,,wheels,hold,1"])
+    write_trip("wheels,Bettles,2027-09-15 09:00,Bettles,2027-09-15 10:00,no,yes")
+    expect run_command("me trip trip.csv --today 2027-06-10").stdout.ends_with(
+      "    1 x hold on wheels: from 2027-07-17 until 2027-09-15 09:00\n"
+        + "    It may lapse in between, since what's flown by 2027-06-30 would be too old.\n"
+    )
+  })
+}
+
 test "a file that's missing or wrong is named" with scenarios {
   with_example(() => {
     expect run_command("you calendar") == refusal("you/rules.json: no such file or folder")

@@ -11,7 +11,13 @@ import ./logbook { Logbook }
 import ./rulebook { Count, Need, Rule, Way }
 
 // `missing` more of what `need` asks for, to be flown from the start of `from` until `deadline`.
-pub data Task { need: Need, missing: Count, from: Date, deadline: ClockTime }
+pub data Task {
+  need: Need,
+  missing: Count,
+  from: Date,
+  deadline: ClockTime,
+  own_day: Date? = none,  // If its rule is current, it may lapse after this day without the task.
+}
 
 // It's empty if anything flown by the deadline would be too old on the day that it's wanted for.
 pub fn Task.span(self) -> Window {
@@ -25,15 +31,26 @@ pub fn Task.span(self) -> Window {
 // Doing all the tasks of any one of `choices` meets `rule` on `target`.
 pub data Practice { rule: Rule, standing: Standing, target: Date, choices: List<List<Task>> }
 
-// The rule's last day, if one of the tasks in `choice` would be too old if it were flown by then.
+// The earliest own day among the tasks in `choice` that would be too old if flown by theirs.
 pub fn Practice.may_lapse_after(self, choice: [Task]) -> Date? {
-  :current(last_day) = @standing else return none
-  if choice.any(task => task.from > last_day) { last_day } else { none }
+  claim if result is some(day) {
+    any task in choice { task.missed_day() == day }
+  }
+
+  claim every task in choice {
+    if task.missed_day() is some(day) { result is some(first) and first <= day }
+  }
+
+  choice.filter_map(task => task.missed_day()).min()
+}
+
+fn Task.missed_day(self) -> Date? {
+  if @own_day is some(day) and day < @from { day } else { none }
 }
 
 // The practice that keeps a rule met through `through`, or none if it needs none. By default that's
-// the first day on which it would fail. Each task is due before the rule lapses, if what's flown
-// that early would still count.
+// the first day on which it would fail. Each task is due by its own day, if what's flown that early
+// would still count.
 pub fn to_keep(log: Logbook, rule: Rule, today: Date, through: Date? = none) -> Practice? {
   require (through else today) >= today
 
@@ -75,9 +92,32 @@ pub fn to_keep(log: Logbook, rule: Rule, today: Date, through: Date? = none) -> 
   target = through else (try first_failing_day(standing, today))
   if standing.covers(target) { return none }
 
-  choices =
-    rule.any_of.map(way => tasks(log, way, today, target, from => due(standing, from, target)))
-  Practice { rule, standing, target, choices }
+  choices = rule.any_of.map(way => tasks(log, way, today, target, (need, missing, from) => {
+    own_day = own_day_of(need, standing, log, today)
+    due = if own_day is some(day) and from <= day { day } else { target }
+    Task { need, missing, from, deadline: clock.end_of(due), own_day }
+  }))
+
+  plan = Practice { rule, standing, target, choices }
+  prove every choice in plan.choices {
+    is_the_warning(plan.may_lapse_after(choice), log, rule, choice, today)
+  } by {
+    own_days_give_the_warning(log, plan, choice, today)
+  }
+
+  plan
+}
+
+proof fn own_days_give_the_warning(log: Logbook, plan: Practice, choice: [Task], today: Date) {
+  require every task in choice {
+    today <= task.from and today <= (task.own_day else today) and every day: Date {
+      if day >= today {
+        can_wait(log, plan.rule, task, today, day) == (task.own_day is some(last) and day <= last)
+      }
+    }
+  }
+
+  claim is_the_warning(plan.may_lapse_after(choice), log, plan.rule, choice, today)
 }
 
 // The practice, all of it before `deadline`, that meets a rule from then through `target`.
@@ -96,16 +136,27 @@ pub fn before(
     every task in choice { task.deadline == deadline }
   }
 
-  choices = rule.any_of.map(way => tasks(log, way, today, target, _ => deadline))
-  Practice { rule, standing: currency.of_rule(log, rule, today), target, choices }
+  // A trip's warning goes by the rule's last day, however long a task's need is met.
+  standing = currency.of_rule(log, rule, today)
+  choices = rule.any_of.map(way => tasks(log, way, today, target, (need, missing, from) => {
+    Task { need, missing, from, deadline, own_day: standing.current_through() }
+  }))
+
+  Practice { rule, standing, target, choices }
 }
 
 fn first_failing_day(standing: Standing, today: Date) -> Date? {
   if standing is :current(last_day) { last_day.plus_days(1) } else { today }
 }
 
-fn due(standing: Standing, from: Date, target: Date) -> ClockTime {
-  clock.end_of(if standing is :current(last_day) and from <= last_day { last_day } else { target })
+// The later of a current rule's last day, and the last day on which the logbook meets `need`.
+fn own_day_of(need: Need, standing: Standing, log: Logbook, today: Date) -> Date? {
+  rule_ends = try standing.current_through()
+  if log.lasts_until(need, today) is some(need_ends) {
+    max(rule_ends, need_ends)
+  } else {
+    rule_ends
+  }
 }
 
 // A task for each need that the logbook won't meet on `target`.
@@ -114,12 +165,12 @@ inline fn tasks(
   way: Way,
   today: Date,
   target: Date,
-  deadline: pure fn(Date) -> ClockTime,
+  schedule: pure fn(Need, Count, Date) -> Task,
 ) -> List<Task> {
   way.all_of.filter_map(need => {
     missing = try Count.of(log.missing(need, today, target))
     from = max(today, need.within.first_day(target))
-    Task { need, missing, from, deadline: deadline(from) }
+    schedule(need, missing, from)
   })
 }
 

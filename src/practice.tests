@@ -46,6 +46,18 @@ test "each way to meet a rule is a choice, without the needs that are met" {
   ]
 }
 
+test "a need that's still met gives a lapsed rule's task no day of its own" {
+  entries = [flown("2027-03-02", "", "skis", "hold")]
+  expect plan("Instrument experience", entries, "2027-04-01", "2027-10-15")[0]
+    == ["6 approach 2027-04-01 2027-10-16 00:00", "1 hold 2027-04-01 2027-10-16 00:00"]
+}
+
+test "an entry dated after today doesn't put off a task" {
+  entries = water_landings() + [flown("2027-07-10", "", "floats", "landing", 5)]
+  expect plan("Water landings", entries, "2027-07-01", "2027-08-20")
+    == [["5 landing 2027-07-06 2027-07-17 00:00"]]
+}
+
 test "a rule that lasts to the end of the calendar needs no practice" {
   expect plan("Ski check", [flown("9999-06-01", "", "skis", "ski check")], "9999-07-01", none)
     .is_empty()

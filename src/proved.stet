@@ -144,7 +144,8 @@ pub proof fn flying_in_a_chance_counts(
   }
 }
 
-// Once a choice is flown, its rule is met from `now`, when all of it was due, through the target.
+// If a choice is flown on its dates, what's flown by `now` meets its rule on `day`, so long as the
+// needs of the tasks that aren't yet due are met without them.
 pub proof fn flying_a_choice_meets_its_rule(
   log: Logbook,
   plan: Practice,
@@ -158,12 +159,16 @@ pub proof fn flying_a_choice_meets_its_rule(
   require is_enough(log, plan, today), is_logged(flights, log, later)
   require at < plan.choices.size, is_flown(plan.choices[at], flights, log.darkness)
   require today <= now <= day <= plan.target
-  require every task in plan.choices[at] { task.deadline <= clock.end_of(now) }
+  require every task in plan.choices[at] {
+    task.deadline <= clock.end_of(now) or log.credit(task.need, today, day) >= task.need.count
+  }
 
   claim is_met(later, plan.rule, now, day)
 
   prove every task in plan.choices[at] {
-    later.credit(task.need, now, plan.target) >= task.need.count
+    if task.deadline <= clock.end_of(now) {
+      later.credit(task.need, now, plan.target) >= task.need.count
+    }
   } by {
     flying_a_task_meets_its_need(log, task, today, plan.target, flights, later, now)
   }
@@ -171,6 +176,7 @@ pub proof fn flying_a_choice_meets_its_rule(
   prove every need in plan.rule.any_of[at].all_of {
     later.credit(need, now, day) >= need.count
   } by {
+    credit_grows(log, need, today, flights, later, now, day)
     credit_grows(log, need, today, flights, later, now, plan.target)
     credit_fades(later, need, now, day, plan.target)
   }
