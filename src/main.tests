@@ -1,4 +1,5 @@
 // These tests run the real main on a simulated machine.
+import time
 import server/scenarios { CommandResult, run_command, write_file }
 import ./samples { rules_file }
 
@@ -336,6 +337,101 @@ test "a trip's warning names the rule's last day, even if the task's need lasts 
       "    1 x hold on wheels: from 2027-07-17 until 2027-09-15 09:00\n"
         + "    It may lapse in between, since what's flown by 2027-06-30 would be too old.\n"
     )
+  })
+}
+
+// The season's last night at Bettles is from 01:47 to 02:19 on 26 May, in the row for 25 May.
+fn write_night_pilot() {
+  write_rule("Night", [[need(3, "landing", "90 days", at_night: true)]])
+  write_logbook(["2027-04-04,23:40,Bettles,wheels,landing,3"])
+}
+
+fn summer_practice(when: Str) -> CommandResult {
+  run_command("me practice {when} --through 2027-08-20 --at Bettles")
+}
+
+fn landings_with(nights: Str) -> CommandResult {
+  CommandResult {
+    stdout: "Night (insurer): current through 2027-07-03\n  To meet it on 2027-08-20:\n"
+      + "    3 x landing at night on wheels: from 2027-05-26 through 2027-07-03\n{nights}",
+  }
+}
+
+fn last_night_from(begins: Str) -> Text {
+  "      Last nights with enough darkness at Bettles:\n"
+    + "        2027-05-26 {begins} to 2027-05-26 02:19, which counts through 2027-08-24\n"
+}
+
+const no_night: Text = "      Bettles has no night with enough darkness in that time.\n"
+  + "        The next with room for 3 is 2027-07-18 01:54 to 2027-07-18 02:32.\n"
+
+test "this morning's darkness is offered for as long as what's left has room" with scenarios {
+  with_example(() => {
+    write_night_pilot()
+    expect summer_practice("--today 2027-05-26 --now 00:30")
+      == landings_with(last_night_from("01:47"))
+    expect summer_practice("--today 2027-05-26 --now 01:48")
+      == landings_with(last_night_from("01:48"))
+    expect summer_practice("--today 2027-05-26 --now 01:49") == landings_with(no_night)
+  })
+}
+
+test "the time is the machine's, or noon if only the date is given" with scenarios {
+  with_example(() => {
+    write_night_pilot()
+    scenarios.move_clock(
+      (time.parse("2027-05-26T01:48:40Z") else panic("a bad time")) - Clock.now()
+    )
+    expect summer_practice("") == landings_with(last_night_from("01:48"))
+    expect summer_practice("--now 00:30") == landings_with(last_night_from("01:47"))
+    expect summer_practice("--today 2027-05-26") == landings_with(no_night)
+
+    write_file(
+      "me/darkness.csv",
+      "place,date,begins,ends\nBettles,2027-05-26,2027-05-26 00:00,2027-05-26 24:00",
+    )
+    expect summer_practice("--today 2027-05-26").stdout
+      .contains("2027-05-26 12:00 to 2027-05-27 00:00")
+  })
+}
+
+test "before noon, she's warned if yesterday's row is missing" with scenarios {
+  with_example(() => {
+    write_night_pilot()
+    rows =
+      darkness_file.utf8_lossy().lines().filter(row => not row.starts_with("Bettles,2027-05-25"))
+    write_file("me/darkness.csv", rows.join("\n"))
+    for now in ["00:00", "00:30", "11:59"] {
+      expect summer_practice("--today 2027-05-26 --now {now}")
+        == landings_with("{no_night}        Some of those dates are missing from its table.\n")
+    }
+
+    for now in ["12:00", "23:59"] {
+      expect summer_practice("--today 2027-05-26 --now {now}") == landings_with(no_night)
+    }
+  })
+}
+
+test "a trip's practice is offered what's left of this morning's darkness" with scenarios {
+  with_example(() => {
+    write_night_pilot()
+    write_trip("wheels,Bettles,2027-07-17 02:00,Bettles,2027-07-17 02:20,yes,no")
+    expect run_command("me trip trip.csv --today 2027-05-26 --now 01:48 --at Bettles")
+      == CommandResult {
+        exit_code: 1,
+        stdout: """
+          Leg 1: Bettles 2027-07-17 02:00 to Bettles 2027-07-17 02:20
+            wheels with passengers at night: NOT COVERED
+            Night (insurer): current through 2027-07-03
+
+          The trip is NOT COVERED. It needs this practice:
+
+          Night (insurer): current through 2027-07-03
+            To meet it on 2027-07-17:
+              3 x landing at night on wheels: from 2027-05-26 until 2027-07-17 02:00
+          {last_night_from("01:48")}
+          """,
+      }
   })
 }
 
