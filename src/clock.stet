@@ -6,6 +6,7 @@ import time { Date, TimeOfDay }
 import ./calendar
 
 pub const minutes_a_day = 1440
+pub const noon: TimeOfDay = TimeOfDay { hour: 12, minute: 0, second: 0, ms: 0 }
 
 // The range runs from the start of the calendar to the midnight that ends it.
 type Minutes = Int where -719_528 * 1440 <= it <= 2_932_897 * 1440

@@ -4,6 +4,7 @@ import io
 import system
 import time { Date }
 import zone
+import ./clock
 import ./darkness { Darkness }
 import ./logbook { Logbook }
 import ./nights { CircuitMinutes }
@@ -65,6 +66,7 @@ fn choose_circuits(options: Options, tables: Darkness) -> Circuits {
   Circuits {
     places: if options.at.is_empty() { known } else { Set.of(options.at).keys() },
     minutes: options.circuit,
+    now: clock.noon,
   }
 }
 

@@ -1,7 +1,7 @@
 // A slow model of the spec, which walks through days and minutes and calls none of the library. The
 // library gets the same random pilot as text, so its readers are checked too.
 import random { Rng }
-import time { Date }
+import time { Date, TimeOfDay }
 import ./currency { Standing }
 import ./logbook { Logbook }
 import ./nights
@@ -42,7 +42,12 @@ pub data Demand {
 
 pub data Law { name: Text, kinds: List<Text>, when: List<Text>, ways: List<List<Demand>> }
 
-pub data Pilot { today: Int, flights: List<Flight>, rows: List<Row>, laws: List<Law> }
+// `now` is one of today's minutes.
+pub data Pilot { today: Int, now: Int, flights: List<Flight>, rows: List<Row>, laws: List<Law> }
+
+pub fn Pilot.time_today(self) -> TimeOfDay {
+  TimeOfDay.from_ms_since_midnight(@now.floor_mod(day_length) * 60_000)
+}
 
 pub fn date_of(day: Int) -> Date { day_zero.plus_days(day) else panic("off the calendar") }
 
@@ -140,7 +145,14 @@ pub fn draw_pilot(edit rng: Rng) -> Pilot {
   })
 
   laws = List.filled_by(1 + rng.below(3), at => draw_law(edit rng, "Rule {at}"))
-  Pilot { today: 30 + rng.below(70), flights, rows, laws }
+  day = 30 + rng.below(70)
+  now = if rng.below(4) == 0 {
+    day * day_length + 12 * 60 - rng.below(2)  // It's noon, or the minute before.
+  } else {
+    draw_minute(edit rng, rows, day) - 10 * rng.below(4)  // A few circuits may just fit.
+  }
+
+  Pilot { today: day_of(now), now, flights, rows, laws }
 }
 
 // Wild Lake has no table.
@@ -362,7 +374,7 @@ fn Pilot.fly(self, edit rng: Rng, task: Task, log: Logbook, pace: Pace) -> List<
   place = pick(edit rng, places)
   circuit = if task.need.at_night { pick(edit rng, [10, 60]) } else { 0 }
   windows = if task.need.at_night {
-    nights.outlook(log.darkness, place, date_of(@today), task, circuit).chances
+    nights.outlook(log.darkness, place, date_of(@today), task, circuit, @time_today()).chances
   } else {
     [task.span()].filter(span => span.begins < span.ends)
   }
@@ -405,6 +417,7 @@ fn Pilot.at(self, minute: Int, flights: [Flight]) -> Pilot {
   Pilot {
     ..self,
     today: day_of(minute),
+    now: minute,
     flights: @flights.filter(flight => day_of(flight.minute) <= @today)
       + flights.filter(flight => flight.minute < minute),
   }

@@ -2,7 +2,7 @@
 
 pub module
 
-import time { Date }
+import time { Date, TimeOfDay }
 import ./calendar { Period, is_recent }
 import ./clock { ClockTime }
 import ./darkness { Darkness, Window }
@@ -29,16 +29,12 @@ pub fn outlook(
   today: Date,
   task: Task,
   circuit: CircuitMinutes,
+  time_today: TimeOfDay = clock.noon,
 ) -> Outlook {
-  claim are_the_chances(result.chances, tables, place, today, task.span(), task.missing * circuit)
-  claim is_first_chance(
-    result.next,
-    tables,
-    place,
-    today,
-    afterward(task),
-    task.need.count * circuit,
-  )
+  spec now = clock.at(today, time_today)
+
+  claim are_the_chances(result.chances, tables, place, now, task.span(), task.missing * circuit)
+  claim is_first_chance(result.next, tables, place, now, afterward(task), task.need.count * circuit)
   claim if result.next is some(next) { next.begins >= task.deadline }
 
   // If she takes off as a chance begins, even her last landing is at night and in time.
@@ -50,10 +46,27 @@ pub fn outlook(
     can_be_flown(next.begins, task.need.count * circuit, tables, place, afterward(task))
   }
 
-  claim result.has_gaps == is_a_row_missing(tables, place, today, task.span())
+  // She's never offered darkness that has gone.
+  claim every chance in result.chances { chance.begins >= now }
+  claim if result.next is some(next) { next.begins >= now }
+
+  // Any takeoff that's still to come is in a chance, if she'd finish in that window and in time.
+  claim every day: Int {
+    every takeoff: ClockTime {
+      if tables.night(place, day) is some(:dark(window))
+          and takeoff >= now
+          and window.has(takeoff)
+          and task.span().has(takeoff)
+          and takeoff.minutes + task.missing * circuit < min(window.ends, task.deadline).minutes {
+        any chance in result.chances { chance.has(takeoff) }
+      }
+    }
+  }
+
+  claim result.has_gaps == is_a_row_missing(tables, place, now, task.span())
   claim result.has_gaps_before_next
     == (result.next is some(next)
-      and is_a_row_missing(tables, place, today, Window { ..afterward(task), ends: next.begins }))
+      and is_a_row_missing(tables, place, now, Window { ..afterward(task), ends: next.begins }))
 
   later = afterward(task)
   next = chances(tables, place, today, later, task.need.count, circuit).first()
@@ -66,11 +79,14 @@ pub fn outlook(
   }
 }
 
-// Whether the table lacks a row from today on that could fall in `span`. A night may fall on its
-// own date or the next.
-spec fn is_a_row_missing(tables: Darkness, place: Str, today: Date, span: Window) -> Bool {
+// Whether the table lacks a row that could fall in `span`, from today's on, or from yesterday's if
+// it's before noon. A night may fall on its own date or the next.
+spec fn is_a_row_missing(tables: Darkness, place: Str, now: ClockTime, span: Window) -> Bool {
   any day: Int {
-    day >= today.day_number()
+    (day >= now.day_number()
+        or day == now.day_number() - 1
+          and now < clock.noon_of(now.date())
+          and span.begins < span.ends)
       and span.begins.minutes < (day + 2) * 24 * 60
       and day * 24 * 60 < span.ends.minutes
       and tables.night(place, day) is none
@@ -137,19 +153,19 @@ pub fn Outlook.last_offers(self, within: Period) -> List<Offer> {
     .map(window => Offer { window, counts_through: within.last_day(window.begins.date()) })
 }
 
-// Whether `chance` outlasts `minutes` of flying, and is all that `span` has of one night from noon
-// today on, whichever row gives it.
+// Whether `chance` outlasts `minutes` of flying, and is all that `span` has of one night from `now`
+// on, whichever row gives it.
 pub spec fn is_a_chance(
   chance: Window,
   tables: Darkness,
   place: Str,
-  today: Date,
+  now: ClockTime,
   span: Window,
   minutes: Int,
 ) -> Bool {
   chance.ends.minutes - chance.begins.minutes > minutes and any day: Int {
     tables.night(place, day) is some(:dark(window))
-      and chance.begins == max(max(window.begins, span.begins), clock.noon_of(today))
+      and chance.begins == max(max(window.begins, span.begins), now)
       and chance.ends == min(window.ends, span.ends)
   }
 }
@@ -160,12 +176,12 @@ pub spec fn are_the_chances(
   found: [Window],
   tables: Darkness,
   place: Str,
-  today: Date,
+  now: ClockTime,
   span: Window,
   minutes: Int,
 ) -> Bool {
   (every chance: Window {
-    found.has(chance) == is_a_chance(chance, tables, place, today, span, minutes)
+    found.has(chance) == is_a_chance(chance, tables, place, now, span, minutes)
   })
     and (every at in 1..found.size { found[at - 1] < found[at] })
     and every chance in found {
@@ -180,17 +196,13 @@ spec fn is_first_chance(
   found: Window?,
   tables: Darkness,
   place: Str,
-  today: Date,
+  now: ClockTime,
   span: Window,
   minutes: Int,
 ) -> Bool {
-  (if found is some(first) {
-    is_a_chance(first, tables, place, today, span, minutes)
-  } else {
-    true
-  })
+  (if found is some(first) { is_a_chance(first, tables, place, now, span, minutes) } else { true })
     and every chance: Window {
-      if is_a_chance(chance, tables, place, today, span, minutes) {
+      if is_a_chance(chance, tables, place, now, span, minutes) {
         found is some(first) and first <= chance
       }
     }
@@ -204,7 +216,7 @@ fn chances(
   circuits: Count,
   circuit: CircuitMinutes,
 ) -> List<Window> {
-  claim are_the_chances(result, tables, place, today, span, circuits * circuit)
+  claim are_the_chances(result, tables, place, clock.noon_of(today), span, circuits * circuit)
 
   // A row may hold darkness from its own date or the next. So its date doesn't say whether that has
   // gone, and two rows may hold the same window.

@@ -1,5 +1,5 @@
 // Puts the library's answers into words for the command.
-import time { Date }
+import time { Date, TimeOfDay }
 import unicode
 import ./clock
 import ./currency { Standing }
@@ -60,8 +60,9 @@ fn describe(standing: Standing) -> Text {
 
 fn title(rule: Rule) -> Text { "{rule.name} ({rule.source})" }
 
-// Where the pilot could do her night practice, and how long each circuit takes her.
-pub data Circuits { places: List<Text>, minutes: CircuitMinutes }
+// Where the pilot could do her night practice, how long each circuit takes her, and the time today
+// from which she could begin.
+pub data Circuits { places: List<Text>, minutes: CircuitMinutes, now: TimeOfDay }
 
 // The practice for each rule that needs some, most urgent first.
 pub fn practice_list(
@@ -139,7 +140,7 @@ fn describe_nights(task: Task, tables: Darkness, today: Date, circuits: Circuits
 
   var text = Text()
   for place in circuits.places {
-    outlook = nights.outlook(tables, place, today, task, circuits.minutes)
+    outlook = nights.outlook(tables, place, today, task, circuits.minutes, circuits.now)
     if outlook.chances.is_empty() {
       text.add("      {place} has no night with enough darkness in that time.\n")
       if outlook.next is some(next) {

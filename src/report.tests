@@ -76,11 +76,10 @@ data Stretch { begins: Int, ends: Int }
 fn Stretch.words(self) -> Text { "{time_of(@begins)} to {time_of(@ends)}" }
 
 fn dark_stretches(pilot: Pilot, place: Str, span: Stretch, length: Int) -> List<Stretch> {
-  noon = pilot.today * day_length + 12 * 60
   var found = List<Stretch>()
   for row in pilot.rows {
     part = Stretch {
-      begins: max(row.begins, max(span.begins, noon)),
+      begins: max(row.begins, max(span.begins, pilot.now)),
       ends: min(row.ends, span.ends),
     }
 
@@ -91,6 +90,10 @@ fn dark_stretches(pilot: Pilot, place: Str, span: Stretch, length: Int) -> List<
 }
 
 fn lacks_a_row(pilot: Pilot, place: Str, span: Stretch) -> Bool {
+  is_morning = pilot.now % day_length < 12 * 60
+  has_some_of_today = day_of(span.begins) == pilot.today and span.begins < span.ends
+  if is_morning and has_some_of_today and not pilot.has_row(place, pilot.today - 1) { return true }
+
   for day in max(pilot.today, day_of(span.begins) - 1)..=day_of(span.ends - 1) {
     if not pilot.has_row(place, day) { return true }
   }
@@ -201,14 +204,18 @@ fn practice_lines(
   lines
 }
 
-fn draw_circuits(edit rng: Rng) -> Circuits {
-  Circuits { places: model.places, minutes: model.pick(edit rng, [1, 10, 200]) }
+fn draw_circuits(edit rng: Rng, pilot: Pilot) -> Circuits {
+  Circuits {
+    places: model.places,
+    minutes: model.pick(edit rng, [1, 10, 200]),
+    now: pilot.time_today(),
+  }
 }
 
 test "the practice list has the model's tasks, deadlines and nights" (seed: u64) {
   var rng = random.new(seed)
   pilot = draw_pilot(edit rng)
-  circuits = draw_circuits(edit rng)
+  circuits = draw_circuits(edit rng, pilot)
   through = if rng.below(2) == 0 { pilot.today + rng.below(60) } else { none }
   var lines = List<Text>()
   for law in pilot.laws.sorted_by(each => first_lapse(pilot, [each])) {
@@ -244,7 +251,7 @@ fn leg_lines(pilot: Pilot, hop: Hop, number: Int) -> List<Text> {
 test "a trip's report has the model's verdict on each leg, and its practice" (seed: u64) {
   var rng = random.new(seed)
   pilot = draw_pilot(edit rng)
-  circuits = draw_circuits(edit rng)
+  circuits = draw_circuits(edit rng, pilot)
   hops = pilot.draw_trip(edit rng, pilot.today + 1, 40)
   var lines = List<Text>(), needed = List<Text>()
   for at, hop in hops { lines.append(leg_lines(pilot, hop, at + 1)) }
