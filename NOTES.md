@@ -10,9 +10,6 @@
 - **Should a night have room for all of a choice's tasks at once?** We take it that they share their
   circuits, as takeoffs and landings do, since the rules can't say which don't. So a rule that wants
   three night landings on wheels and three on skis is offered a 32-minute night, which holds only one set.
-- **Should this morning's darkness be offered?** We know today's date but not the time, so nights are
-  offered from noon today on. With the example at 00:30 on 26 May, she's told that Bettles has no
-  night before July, though the last one begins at 01:47. It would take a `--now` to tell.
 - **Can one entry's time stand for its whole count?** We take it that it can, so landings on both
   sides of dusk need two rows. Three landings logged at 02:06 all count as night, even if the
   darkness began at 02:00. The alternative is a row for each night landing.
@@ -31,6 +28,8 @@
 5. If I fly the practice that I'm given, on the dates that I'm given, it's enough: the rule is met on
    the target. If it's met today and `practice` gave no warning, it's met on every day in between.
 6. A night that I'm offered for practice is dark for long enough, and no later one would do.
+7. I'm never told that a place has no night when its table has enough darkness still ahead within the
+   task's dates, and never offered darkness that has gone.
 
 ## Other rules
 - There are no time zones or clock changes. A window that spans a clock change is measured as it's
@@ -57,6 +56,11 @@
 - In `practice`, the tasks of a rule that isn't current are due by the target, with no warning.
 - In `trip`, a choice has that warning if one of its tasks opens after a current rule's last day, and
   the warning names that day.
+- Darkness is offered from the minute of `--now` on. A window that has begun is shown from that
+  minute, if what's left has room. The time doesn't change which entries count, a task's dates, or
+  which trips are covered or refused.
+- A missing row is warned of if it could fall in a task's dates, or between them and the next night,
+  even in a part of today that has gone. That's from today's row on, or from yesterday's before noon.
 - A stretch of darkness that two rows give is offered once.
 - A leg is at night if it's dark at either end at any time from its departure through its arrival.
   To be by day, both ends need rows for its dates and the day before.

@@ -25,10 +25,11 @@ The second asks how to stay current across the summer. Part of its answer is:
             2027-05-25 01:41 to 2027-05-25 02:24, which counts through 2027-08-23
             2027-05-26 01:47 to 2027-05-26 02:19, which counts through 2027-08-24
 
-Nights are offered from noon today on, so after midnight, look at your table for what's left of
-tonight. `--circuit MINUTES` says how long a night takeoff and landing takes (10 by default).
-Without `--today` it's the machine's date, and without `--at` every place that has a table is
-listed. The exit code is 1 if a trip isn't covered, 2 for bad input and 3 if the output was lost.
+Without `--today` it's the machine's date. Darkness is offered from `--now HH:MM` on, which is the
+time today on the files' clock. Without it, that's noon if `--today` is given, and otherwise the
+machine's local time. `--circuit MINUTES` says how long a night takeoff and landing takes (10 by
+default), and without `--at` every place that has a table is listed. The exit code is 1 if a trip
+isn't covered, 2 for bad input and 3 if the output was lost.
 
 ## The files
 
@@ -60,7 +61,7 @@ test/library.sh has a small program that uses all of these:
 | `currency.of_privilege(log, book, privilege, today)` | the last day of a privilege, such as one of `book.privileges()` |
 | `trip.review(log, book, legs, today)` | whether each leg is covered |
 | `practice.to_keep(log, rule, today, through)` | the tasks that meet a rule |
-| `nights.outlook(log.darkness, place, today, task, minutes)` | the nights that have room for a task |
+| `nights.outlook(log.darkness, place, today, task, minutes, time_today)` | the nights that have room for a task, from that `TimeOfDay` on (noon if it's left out) |
 
 ## What's proved
 
@@ -90,13 +91,13 @@ For any logbook, rules and tables, once they've been read:
   departs, and lasts until the last such leg arrives. Once a choice for each rule is flown, each leg
   is covered on the day that it departs.
 - If she takes off as an offered night begins, each of the task's circuits is at night and within
-  the task's dates, down to the last landing. The nights are in order, none is repeated, and none
-  that the table has from noon today on is left out.
+  the task's dates, down to the last landing. The nights are in order, none is repeated, none
+  begins before the time that's given as now, and none that the table has from then on is left out.
 - The nights picked to be shown are the last three. The date that each counts through is the last on
   which its first minute still counts, and so holds for all of it.
 - The night on which darkness returns is the table's first after the task's dates with room for the
-  whole need. A gap is flagged just when the table lacks a row, from today on, that could fall in
-  the task's dates or before that night.
+  whole need. A gap is flagged just when the table lacks a row that could fall in the task's dates
+  or before that night, from today's row on, or from yesterday's if it's before noon.
 
 Nothing proves that there's time or darkness in which to fly the practice. And a night has room for
 each task by itself, so two tasks that can't share circuits may need two nights.
@@ -106,7 +107,7 @@ stop at the library's answers. Those about flying the practice are in src/proved
 
 ## What's only tested
 
-- Reading the files and the arguments, finding today's date, and the exit codes.
+- Reading the files and the arguments, finding today's date and time, and the exit codes.
 - Listing the privileges, and "Held back by".
 - Putting the answers into words, including each printed date and warning, and the order of the
   practice list.

@@ -2,8 +2,8 @@
 import cli
 import io
 import system
-import time { Date }
-import zone
+import time { Date, TimeOfDay }
+import zone { LocalTime }
 import ./clock
 import ./darkness { Darkness }
 import ./logbook { Logbook }
@@ -15,9 +15,10 @@ import ./trip
 
 // Shows when a pilot's privileges lapse, from her logbook, darkness tables and rules.
 data Options {
-  folder: cli.File,              // has rules.json, logbook.csv and darkness.csv
-  today: Date?,                  // work as of this date, and not the machine's
-  at: List<Text>,                // look for darkness here, and not at every place that has a table
+  folder: cli.File,  // has rules.json, logbook.csv and darkness.csv
+  today: Date?,  // work as of this date, and not the machine's
+  now: HourAndMinute?,  // offer darkness from this time, and not the machine's (noon with --today)
+  at: List<Text>,  // look for darkness here, and not at every place that has a table
   circuit: CircuitMinutes = 10,  // how long each night takeoff and landing takes
   command: Command,
 }
@@ -36,9 +37,25 @@ PracticeOptions is cli.Cli { through as "--through DATE" }
 Options is cli.Cli {
   folder as "FOLDER",
   today as "--today DATE",
+  now as "--now HH:MM",
   at as "--at PLACE",
   circuit as "--circuit MINUTES",
   command as "COMMAND"
+}
+
+data HourAndMinute { time: TimeOfDay }
+
+HourAndMinute is Shown {
+  fn text(self) -> Text { "{@time.hour.zero_pad(2)}:{@time.minute.zero_pad(2)}" }
+}
+
+HourAndMinute is FromText {
+  misfit = "must be a time from 00:00 through 23:59"
+
+  fn read(text: Str) -> HourAndMinute? {
+    if text.size != "HH:MM".size { return none }
+    HourAndMinute { time: try TimeOfDay.parse(text) }
+  }
 }
 
 data BadInput { message: Text }
@@ -49,15 +66,26 @@ fn load<T: Owned, E: Shown>(path: Path, parse: fn(Str) -> T fails E) -> T {
   parse(text) catch e { fail BadInput { message: "{path}: {e}" } }
 }
 
-fn local_date() -> Date {
+fn local_time() -> LocalTime {
   here = zone.local(system.time_zone()) catch e {
     fail BadInput { message: "{e}, so give --today" }
   }
 
-  here.to_local(Clock.now()).date
+  here.to_local(Clock.now())
 }
 
-fn choose_circuits(options: Options, tables: Darkness) -> Circuits {
+// The clock is read once, so that the date and the time can't fall on either side of a midnight.
+fn choose_now(options: Options) -> LocalTime {
+  assumed = if options.today is some(date) {
+    LocalTime { date, time: clock.noon }
+  } else {
+    local_time()
+  }
+
+  LocalTime { ..assumed, time: options.now?.time else assumed.time }
+}
+
+fn choose_circuits(options: Options, tables: Darkness, now: TimeOfDay) -> Circuits {
   known = tables.places()
   if options.at.first_where(place => not known.has(place)) is some(place) {
     fail BadInput { message: "--at: there's no darkness table for {place}" }
@@ -66,7 +94,7 @@ fn choose_circuits(options: Options, tables: Darkness) -> Circuits {
   Circuits {
     places: if options.at.is_empty() { known } else { Set.of(options.at).keys() },
     minutes: options.circuit,
-    now: clock.noon,
+    now,
   }
 }
 
@@ -77,8 +105,9 @@ fn run(options: Options) -> Reply {
   book = load("{folder}/rules.json", text => Rulebook.parse(text))
   entries = load("{folder}/logbook.csv", text => sheets.read_logbook(text, book))
   log = Logbook.new(entries, load("{folder}/darkness.csv", text => sheets.read_darkness(text)))
-  today = options.today else local_date()
-  circuits = choose_circuits(options, log.darkness)
+  now = choose_now(options)
+  today = now.date
+  circuits = choose_circuits(options, log.darkness, now.time)
 
   match options.command {
     :calendar => Reply { text: report.calendar(log, book, today) }

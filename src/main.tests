@@ -435,6 +435,32 @@ test "a trip's practice is offered what's left of this morning's darkness" with 
   })
 }
 
+test "--now is refused unless it's from 00:00 through 23:59" with scenarios {
+  with_example(() => {
+    for now in [
+      "24:00", "12:60", "1:30", "01:3", "0130", "01:30:00", "+1:30", " 1:30", "01.30", "noon", "",
+    ] {
+      expect run_command("me practice --today 2027-05-26 --now '{now}'")
+        == refusal("--now must be a time from 00:00 through 23:59 (see --help)")
+    }
+  })
+}
+
+test "the time doesn't change which entries count, or a trip's verdict" with scenarios {
+  with_example(() => {
+    write_night_pilot()
+    write_logbook(["2027-05-26,01:50,Bettles,wheels,landing,3"])
+    write_trip("wheels,Bettles,2027-05-26 02:00,Bettles,2027-05-26 02:10,yes,no")
+    for command in ["calendar", "trip trip.csv"] {
+      at_noon = run_command("me {command} --today 2027-05-26")
+      expect at_noon.exit_code == 0
+      for now in ["00:00", "23:59"] {
+        expect run_command("me {command} --today 2027-05-26 --now {now}") == at_noon
+      }
+    }
+  })
+}
+
 test "a file that's missing or wrong is named" with scenarios {
   with_example(() => {
     expect run_command("you calendar") == refusal("you/rules.json: no such file or folder")

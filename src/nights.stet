@@ -22,7 +22,7 @@ pub data Outlook {
   has_gaps_before_next: Bool,  // So darkness may return sooner than `next`.
 }
 
-// Nights are counted from noon today on, since this morning's darkness has probably gone.
+// Darkness is offered from the minute of `time_today` on.
 pub fn outlook(
   tables: Darkness,
   place: Str,
@@ -61,6 +61,11 @@ pub fn outlook(
         any chance in result.chances { chance.has(takeoff) }
       }
     }
+  } by {
+    if tables.night(place, day) is some(:dark(window)) {
+      spec left = window.overlap(Window { ..task.span(), begins: max(task.span().begins, now) })
+      prove if left.minutes() > task.missing * circuit { result.chances.has(left) }
+    }
   }
 
   claim result.has_gaps == is_a_row_missing(tables, place, now, task.span())
@@ -68,14 +73,15 @@ pub fn outlook(
     == (result.next is some(next)
       and is_a_row_missing(tables, place, now, Window { ..afterward(task), ends: next.begins }))
 
+  now = clock.at(today, time_today)
   later = afterward(task)
-  next = chances(tables, place, today, later, task.need.count, circuit).first()
+  next = chances(tables, place, now, later, task.need.count, circuit).first()
   Outlook {
-    chances: chances(tables, place, today, task.span(), task.missing, circuit),
+    chances: chances(tables, place, now, task.span(), task.missing, circuit),
     next,
-    has_gaps: has_gaps(tables, place, today, task.span()),
+    has_gaps: has_gaps(tables, place, now, task.span()),
     has_gaps_before_next: next is some(night)
-      and has_gaps(tables, place, today, Window { ..later, ends: night.begins }),
+      and has_gaps(tables, place, now, Window { ..later, ends: night.begins }),
   }
 }
 
@@ -93,8 +99,10 @@ spec fn is_a_row_missing(tables: Darkness, place: Str, now: ClockTime, span: Win
   }
 }
 
-fn has_gaps(tables: Darkness, place: Str, today: Date, span: Window) -> Bool {
-  first_night = max(today.day_number(), span.begins.day_number() - 1)
+fn has_gaps(tables: Darkness, place: Str, now: ClockTime, span: Window) -> Bool {
+  needs_yesterday = now < clock.noon_of(now.date()) and span.minutes() > 0
+  first_row = if needs_yesterday { now.day_number() - 1 } else { now.day_number() }
+  first_night = max(first_row, span.begins.day_number() - 1)
   last_night = (span.ends.minutes - 1).floor_div(clock.minutes_a_day)
   not tables.has_nights(place, first_night, last_night)
 }
@@ -211,16 +219,16 @@ spec fn is_first_chance(
 fn chances(
   tables: Darkness,
   place: Str,
-  today: Date,
+  now: ClockTime,
   span: Window,
   circuits: Count,
   circuit: CircuitMinutes,
 ) -> List<Window> {
-  claim are_the_chances(result, tables, place, clock.noon_of(today), span, circuits * circuit)
+  claim are_the_chances(result, tables, place, now, span, circuits * circuit)
 
   // A row may hold darkness from its own date or the next. So its date doesn't say whether that has
   // gone, and two rows may hold the same window.
-  ahead = Window { ..span, begins: max(span.begins, clock.noon_of(today)) }
+  ahead = Window { ..span, begins: max(span.begins, now) }
   var found = tables.windows(place)
     .map(window => window.overlap(ahead))
     .filter(window => has_room(window, circuits, circuit))

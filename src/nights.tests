@@ -19,10 +19,18 @@ fn look(
   deadline: Str,
   today: Str = "2027-05-24",
   tables: Darkness = summer(),
+  now: Str = "12:00",
 ) -> Outlook {
   need = Need { count: 3, of: ["landing"], on: ["wheels"], at_night: true, within: :days(90) }
   task = Task { need, missing, from: date(from), deadline: moment(deadline) }
-  outlook(tables, "Bettles", date(today), task, 10)
+  outlook(
+    tables,
+    "Bettles",
+    date(today),
+    task,
+    10,
+    TimeOfDay.parse(now) else panic("a test has a bad time"),
+  )
 }
 
 test "the last night is the last that has room for every circuit" {
@@ -42,11 +50,11 @@ test "only the part of a night that's inside the task's dates counts" {
     == [window("2027-05-25 00:00", "2027-05-25 02:25")]
 }
 
-test "last night isn't offered" {
+test "at noon, last night isn't offered" {
   expect look(3, "2027-05-25", "2027-05-26 00:00", today: "2027-05-25").chances.is_empty()
 }
 
-test "this morning isn't offered, even if it's in today's row" {
+test "at noon, this morning isn't offered, even if it's in today's row" {
   var tables = Darkness.new()
   tables.add("Bettles", date("2027-05-24"), dark("2027-05-24 01:36", "2027-05-24 02:29"))
   tables.add("Bettles", date("2027-12-20"), dark("2027-12-20 00:00", "2027-12-20 24:00"))
@@ -94,6 +102,20 @@ test "a gap in the table isn't taken for a lack of darkness" {
   expect not look(3, "2027-05-24", "2027-05-28 00:00").has_gaps
   expect look(3, "2027-05-24", "2027-05-28 00:01").has_gaps
   expect look(3, "2027-05-24", "2027-05-28 00:00", today: "2027-05-01").has_gaps
+}
+
+test "before noon, yesterday's row is missed only if it could fall in the time concerned" {
+  // The table has no row for the 23rd.
+  expect look(3, "2027-05-24", "2027-05-28 00:00", now: "11:59").has_gaps
+  expect not look(3, "2027-05-25", "2027-05-28 00:00", now: "11:59").has_gaps
+
+  no_time = look(3, "2027-05-24", "2027-05-24 00:00", now: "00:00")
+  expect not no_time.has_gaps and no_time.has_gaps_before_next
+}
+
+test "once the deadline has passed, the next night is what's left of it" {
+  expect look(3, "2027-05-25", "2027-05-25 00:45", "2027-05-25", now: "01:00").next
+    == window("2027-05-25 01:00", "2027-05-25 02:25")
 }
 
 expect look(Int.max_value(), "2027-05-24", "2027-05-28 00:00").chances.is_empty()

@@ -1,6 +1,6 @@
 // Proofs that the practice is enough. They compare the logbook that it was planned from, `log`,
 // with the one that has `flights` as well, `later`.
-import time { Date }
+import time { Date, TimeOfDay }
 import ./clock
 import ./currency { is_met }
 import ./darkness { Darkness }
@@ -133,11 +133,14 @@ pub proof fn flying_in_a_chance_counts(
   today: Date,
   task: Task,
   circuit: CircuitMinutes,
+  time_today: TimeOfDay,
   flight: Entry,
 ) {
   require task.need.on.has(flight.aircraft), task.need.of.has(flight.activity)
 
-  claim every chance in nights.outlook(tables, flight.place, today, task, circuit).chances {
+  claim every chance in nights.outlook(
+    tables, flight.place, today, task, circuit, time_today,
+  ).chances {
     if flight.time is some(time_of_day) and chance.has(clock.at(flight.date, time_of_day)) {
       progress(flight, task, tables, task.deadline.date_before()) == flight.count
     }

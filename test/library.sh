@@ -10,7 +10,7 @@ stet add "$project/src" pilot/currency
 cp -R "$project/example" src/
 
 cat > src/main.stet <<'END'
-import time { Date }
+import time { Date, TimeOfDay }
 import pilot/currency
 import pilot/currency/logbook { Logbook }
 import pilot/currency/nights
@@ -40,6 +40,10 @@ fn main() {
   plan = practice.to_keep(log, book.rules[3], today, none) else return
   outlook = nights.outlook(log.darkness, "Bettles", today, plan.choices[0][1], 10)
   if outlook.chances.last() is some(night) { Console.print("last night: {night.begins}") }
+
+  small_hours = TimeOfDay { hour: 1, minute: 30, second: 0, ms: 0 }
+  early = nights.outlook(log.darkness, "Bettles", today, plan.choices[0][1], 10, small_hours)
+  if early.chances.first() is some(night) { Console.print("first night: {night.begins}") }
 }
 END
 
@@ -48,4 +52,5 @@ diff - out <<'END'
 wheels with passengers at night: 2027-07-03
 covered: false
 last night: 2027-05-26 01:47
+first night: 2027-05-15 01:30
 END

@@ -26,6 +26,9 @@ expect_text out 'skis with passengers at night    current through 2027-07-03'
 expect_exit 0 "$PROGRAM" "$example" practice --today 2027-05-15 --at Bettles
 expect_text out '2027-05-26 01:47 to 2027-05-26 02:19, which counts through 2027-08-24'
 
+expect_exit 0 "$PROGRAM" "$example" practice --today 2027-05-26 --now 00:30 --at Bettles
+expect_text out '2027-05-26 01:47 to 2027-05-26 02:19, which counts through 2027-08-24'
+
 expect_exit 1 "$PROGRAM" "$example" trip "$example/trip.csv" --today 2027-05-15
 expect_text out 'The trip is NOT COVERED'
 
