@@ -461,6 +461,27 @@ test "the time doesn't change which entries count, or a trip's verdict" with sce
   })
 }
 
+fn lacks_column(file: Str, column: Str) -> CommandResult {
+  refusal("{file}: {column}: there's no column with this name in the header, on line 1")
+}
+
+test "a file whose only line is a row isn't read as empty" with scenarios {
+  with_example(() => {
+    write_file("me/darkness.csv", "Bettles,2027-05-25,2027-05-26 01:47,2027-05-26 02:19\n")
+    expect run_command("me calendar --today 2027-05-26") == lacks_column("me/darkness.csv", "place")
+    write_file("me/logbook.csv", "2027-05-08,,Fairbanks,wheels,flight review,1\n")
+    expect run_command("me calendar --today 2027-05-26") == lacks_column("me/logbook.csv", "date")
+  })
+}
+
+test "a trip with no header is told of a column, though its cells repeat" with scenarios {
+  with_example(() => {
+    write_file("trip.csv", "wheels,Bettles,2027-07-17 02:00,Bettles,2027-07-17 02:20,no,no\n")
+    expect run_command("me trip trip.csv --today 2027-05-26")
+      == lacks_column("trip.csv", "aircraft")
+  })
+}
+
 test "a file that's missing or wrong is named" with scenarios {
   with_example(() => {
     expect run_command("you calendar") == refusal("you/rules.json: no such file or folder")
