@@ -144,3 +144,32 @@ test "remarks that a spreadsheet has quoted are accepted, even over several line
   text = sheet.draw(edit rng, remarks.map(remark => "\"{remark.replace(`"`, `""`)}\""))
   expect sheet.read_places(text) == places
 }
+
+fn Sheet.error(self, text: Str) -> Text {
+  _ = @read_places(text) catch e { return "{e}" }
+  "accepted"
+}
+
+test "a file is refused just when its header lacks a column, whatever follows" (
+  sheet: Sheet,
+  seed: u64,
+) {
+  var rng = random.new(seed)
+  columns = sheet.columns().split(',').map(name => copy name)
+  slips: List<Text> = ["", " ", "remarks", "2027-05-20"]
+  header = columns.map(name => if rng.below(4) == 0 { pick(edit rng, slips) } else { name })
+  rows = places.first_items(rng.below(3))
+  text = ([header.join(",")] + rows.map(place => sheet.row(place))).join("\n")
+  is_blank = rows.is_empty() and header.all(name => name.is_blank())
+  if not is_blank and columns.first_where(name => not header.has(name)) is some(missing) {
+    expect sheet.error(text).starts_with("{missing}: there's no column with this name")
+  } else {
+    expect sheet.read_places(text) == rows
+  }
+}
+
+test "a blank file has no rows, but a blank first line doesn't excuse a header" (sheet: Sheet) {
+  blank = each("", "\n\n", " \r\n", "\u{feff}", ",,,\n,,,\n", " , , \n \n")
+  expect sheet.read_places(blank).is_empty()
+  expect sheet.error(blank + sheet.row("Bettles")).contains("there's no column with this name")
+}
