@@ -48,6 +48,9 @@ The folder holds the first three. All of their times have to be on the same cloc
 - **A trip** has `aircraft,from,departs,to,arrives,passengers,instruments`, with a row for each leg.
   The last two are `yes` or `no`.
 
+Each CSV file begins with a header, and is refused if that lacks one of its columns, even if no row
+follows. A logbook or darkness file may be blank, or have only its header.
+
 ## The library
 
 Add it to your project with `stet add THIS_FOLDER/src pilot/currency`. Then import `pilot/currency`,
@@ -116,8 +119,8 @@ stop at the library's answers. Those about flying the practice are in src/proved
 Standings, trips and each line of the three reports are compared with a slow model on random pilots,
 in src/model.tests and src/report.tests. Their times cluster at dusk, dawn and midnight, their
 tables have gaps, and their trips have up to four legs. They also fly the practice that they're
-given. Files with stray quotes are drawn in src/sheets.tests. test/scale.sh runs each command on
-200,000 entries.
+given. Files with stray quotes or missing columns are drawn in src/sheets.tests. test/scale.sh runs
+each command on 200,000 entries.
 
 ## What's checked at run time
 

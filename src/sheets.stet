@@ -19,16 +19,42 @@ pub BadRow is Shown {
 
 // Passes each row to `handle`, and adds the line's number to its failure.
 fn each_row<Row: csv.Csv + Owned, E: Shown>(text: Str, handle: fn(Row) fails E) {
+  // This comes first, since `named_reader` would refuse a row in the header's place for any two
+  // cells that are the same, and not say what's missing.
+  (header, line) = first_filled_row(text) else return
+  check_quotes(header, line)
+  check_columns(header, csv.column_names<Row>(), line)
+
   var reader = csv.named_reader(text, ',')
-  check_quotes(reader.names, reader.line)
-  reader.rename_columns(name => name.trim().lower_ascii())
+  reader.rename_columns(column_name)
   while reader.next() {
     check_quotes(reader.row, reader.line)
-
-    // A spreadsheet writes an empty row as commas.
-    if reader.row.all(cell => cell.is_blank()) { continue }
+    if is_blank_row(reader.row) { continue }
     row = reader.decode<Row>(csv.RecordOptions { trim_cells: true })
     handle(row) catch e { fail BadRow { line: reader.line, message: "{e}" } }
+  }
+}
+
+// The first row that isn't blank, and its line. A blank file has none.
+fn first_filled_row(text: Str) -> (List<Text>, Int)? {
+  var reader = csv.reader(text, ',')
+  while reader.next() {
+    if not is_blank_row(reader.row) { return (reader.row, reader.line) }
+  }
+
+  none
+}
+
+// A spreadsheet writes an empty row as commas.
+fn is_blank_row(cells: [Text]) -> Bool { cells.all(cell => cell.is_blank()) }
+
+fn column_name(heading: Str) -> Text { heading.trim().lower_ascii() }
+
+fn check_columns(header: [Text], columns: [Text], line: Int) {
+  for column in columns {
+    if not header.any(heading => column_name(heading) == column) {
+      fail BadRow { line, message: "{column}: there's no column with this name in the header" }
+    }
   }
 }
 
