@@ -1,23 +1,9 @@
 # Notes
 
 ## Open questions
-- **Is the day of the flight one of the 90 days?** We take it that it isn't, so a landing on
-  1 January counts through 1 April (31 March in a leap year). If an insurer does count it, write
-  the rule as `89 days`.
-- **What is "enough darkness"?** We take it to be one unbroken stretch of a night window, with room
-  for a circuit for each missing takeoff or landing, and the last landing before the stretch ends. So
-  three 10-minute circuits need 31 minutes. The pilot says how long a circuit takes.
-- **Should a night have room for all of a choice's tasks at once?** We take it that they share their
-  circuits, as takeoffs and landings do, since the rules can't say which don't. So a rule that wants
-  three night landings on wheels and three on skis is offered a 32-minute night, which holds only one set.
-- **Can one entry's time stand for its whole count?** We take it that it can, so landings on both
-  sides of dusk need two rows. Three landings logged at 02:06 all count as night, even if the
-  darkness began at 02:00. The alternative is a row for each night landing.
-- **Is a trip covered if a darkness table is missing?** Only if it would be covered at night.
-- **Can a long lapse always be mended by practice?** We take it that it can. The rules have no way
-  to say "after six months' lapse only a check will do", as the FAA does for instruments.
-- **Should a darkness row be refused if it isn't the night after its date's evening?** We accept any
-  window on its date or the next. So rows that overlap are offered as separate nights.
+- **Should a missing row be warned of when the time concerned has all gone?** We take "the time
+  concerned" to be the task's dates, which `--now` doesn't change. So at 02:00, practice for a leg that
+  departed at 01:00 today still warns if yesterday's row or today's is missing.
 
 ## Rules that must always hold
 1. My privilege holds through the last day that I'm shown and, without more flying, fails on the
@@ -32,8 +18,13 @@
    task's dates, and never offered darkness that has gone.
 
 ## Other rules
-- There are no time zones or clock changes. A window that spans a clock change is measured as it's
-  written, so it may be an hour out.
+- The flight's day isn't one of the 90, so a landing on 1 January counts through 1 April (31 March in
+  a leap year). If an insurer does count it, write the rule as `89 days`.
+- Enough darkness is a stretch of one window that outlasts the circuits, one for each missing takeoff
+  or landing. So three 10-minute circuits need 31 minutes.
+- A leg with a missing table is judged as night.
+- Any window on its row's date or the next is accepted, even if rows overlap. Those that overlap are
+  offered as separate nights.
 - A night window includes the minute at which it begins, and not the one at which it ends.
 - A darkness row is refused if it's repeated, ends before it begins, lasts over 24 hours, or doesn't
   fall on its date or the next.

@@ -41,7 +41,7 @@ The folder holds the first three. All of their times have to be on the same cloc
   `{"count": 3, "of": ["landing"], "on": ["wheels", "skis"], "at_night": true, "within": "90 days"}`,
   and `within` may also be like `"6 calendar months"`.
 - **logbook.csv** has `date,time,place,aircraft,activity,count`. Only night flying needs a time and
-  a place. An entry's time stands for its whole count, so don't put day and night flying in one row.
+  a place.
 - **darkness.csv** has `place,date,begins,ends`, with a row for the night that follows the evening of
   each date, as in `Bettles,2027-05-25,2027-05-26 01:47,2027-05-26 02:19`. Leave both times empty if
   it never gets dark.
@@ -50,6 +50,15 @@ The folder holds the first three. All of their times have to be on the same cloc
 
 Each CSV file begins with a header, and is refused if that lacks one of its columns, even if no row
 follows. A logbook or darkness file may be blank, or have only its header.
+
+## Limits
+
+- A night has room for each task by itself, not for all of them. So two tasks that can't share
+  circuits, such as landings on wheels and on skis, may need two nights.
+- An entry's time stands for its whole count, so don't put day and night flying in one row.
+- Rules can't say that only a check mends a long lapse.
+- A window across a clock change is measured as written, so it may be an hour out.
+- If your files aren't on the machine's clock, you must give `--today` and `--now`.
 
 ## The library
 
@@ -102,8 +111,7 @@ For any logbook, rules and tables, once they've been read:
   whole need. A gap is flagged just when the table lacks a row that could fall in the task's dates
   or before that night, from today's row on, or from yesterday's if it's before noon.
 
-Nothing proves that there's time or darkness in which to fly the practice. And a night has room for
-each task by itself, so two tasks that can't share circuits may need two nights.
+Nothing proves that there's time or darkness in which to fly the practice.
 
 The proofs take dates and times of day from Stet's `time`, and cover turning them into minutes. They
 stop at the library's answers. Those about flying the practice are in src/proved.stet.
@@ -114,6 +122,7 @@ stop at the library's answers. Those about flying the practice are in src/proved
 - Listing the privileges, and "Held back by".
 - Putting the answers into words, including each printed date and warning, and the order of the
   practice list.
+- The warning of a lapse in a trip's practice.
 - The notes about a leg that lacks a darkness table, and entries that weren't counted.
 
 Standings, trips and each line of the three reports are compared with a slow model on random pilots,
