@@ -109,7 +109,8 @@ For any logbook, rules and tables, once they've been read:
   which its first minute still counts, and so holds for all of it.
 - The night on which darkness returns is the table's first after the task's dates with room for the
   whole need. A gap is flagged just when the table lacks a row that could fall in the task's dates
-  or before that night, from today's row on, or from yesterday's if it's before noon.
+  or before that night, from today's row on, or from yesterday's if it's before noon. Where that time
+  is empty, a missing row beside it may still be flagged, unless it's yesterday's.
 
 Nothing proves that there's time or darkness in which to fly the practice.
 
