@@ -1,9 +1,12 @@
 # Notes
 
 ## Open questions
-- **Should a missing row be warned of when the time concerned has all gone?** We take "the time
-  concerned" to be the task's dates, which `--now` doesn't change. So at 02:00, practice for a leg that
-  departed at 01:00 today still warns if yesterday's row or today's is missing.
+- **Should `plan` count logbook entries that are dated after today?** It doesn't, by rule 3. So if I
+  leave one in the logbook, it may meet a rule inside a gap once its date has come.
+- **How are a plan's lines ordered "by place"?** We go by the place's name. `practice`'s order only
+  decides which of two tied places gets a line.
+- **May a night line's circuits run past midnight into a day when I'm away?** They may, since the line
+  is dated by its start.
 
 ## Rules that must always hold
 1. My privilege holds through the last day that I'm shown and, without more flying, fails on the
@@ -16,6 +19,11 @@
 6. A night that I'm offered for practice is dark for long enough, and no later one would do.
 7. I'm never told that a place has no night when its table has enough darkness still ahead within the
    task's dates, and never offered darkness that has gone.
+8. If I log each line of a plan on its date, every chosen rule is met on each day of the plan outside
+   its gaps, and on none inside them.
+9. A night line is dark at its place through its last circuit, and no line is in the past or on a day
+   when I'm away.
+10. Planned flying is never experience in `calendar`, `practice` or `trip`.
 
 ## Other rules
 - The flight's day isn't one of the 90, so a landing on 1 January counts through 1 April (31 March in
@@ -58,3 +66,19 @@
 - A trip's own legs give no experience.
 - A trip is refused if it has no legs, if a leg departs before today or before an entry logged
   today, or if no rule governs a leg's aircraft.
+- `plan` settles the rules that have a night need first, for the whole season, and then the others,
+  each day by day and in the rules' order. A rule that would fail uses its first way that can be
+  completed, and adds nothing if none can.
+- Each need that's short gets a line with its whole count, its first activity, and the first of its
+  kinds that a `--for` names, or else its first. A line that's already planned is raised to that count.
+- A line takes the latest date and time before the failing day that counts on it, or else the
+  earliest on that day.
+- A night line starts as a window begins, or at midnight or `--now` inside one, and the rest of that
+  same window must outlast its circuits. Tied places go in `practice`'s order.
+- Only if no start has room for the whole count, even on the failing day, is just what's missing
+  added. If that raises a line, the window must have room for the line's new total.
+- A plan's gaps are found once all its lines are, so one rule's lines may shorten another's gap.
+- A plan runs at most 1,000 days past today. A `--for` whose kind has rules, but none for its
+  conditions, is accepted and chooses none. `--away` ranges may overlap, or lie outside the plan.
+- If a chosen rule has a night need, `plan` names each searched place's first missing row, from
+  today's (yesterday's before noon) through the last day's, even on a day when I'm away.
