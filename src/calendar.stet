@@ -1,4 +1,4 @@
-// The periods that rules look back over, counted in days or in calendar months.
+// The periods that rules look back over, counted in days or in calendar months, and runs of days.
 
 pub module
 
@@ -63,3 +63,13 @@ pub fn Period.first_day(self, day: Date) -> Date {
     :calendar_months(n) => day.year_month().plus_months(-n)?.first_day() else start_of_calendar
   }
 }
+
+// The days from `first` through `last`, with both ends included.
+pub data Dates { first: Date, last: Date } where first <= last
+
+pub fn Dates.has(self, day: Date) -> Bool { @first <= day <= @last }
+
+pub fn Dates.days(self) -> List<Date> { @first.through(@last) }
+
+// How many days `day` comes after the first.
+pub fn Dates.offset(self, day: Date) -> Int { day.day_number() - @first.day_number() }
