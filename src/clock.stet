@@ -68,6 +68,11 @@ pub fn ClockTime.date_before(self) -> Date {
   Date.from_day_number(max((@minutes - 1).floor_div(minutes_a_day), -719_528))
 }
 
+pub fn ClockTime.time_of_day(self) -> TimeOfDay {
+  minute = @minutes.floor_mod(minutes_a_day)
+  TimeOfDay { hour: minute / 60, minute: minute % 60, second: 0, ms: 0 }
+}
+
 pub ClockTime is Shown {
   fn text(self) -> Text {
     minute = @minutes - start_of(@date()).minutes

@@ -245,6 +245,6 @@ fn chances(
 }
 
 // The last landing has to come before the window ends, since that minute isn't in it.
-fn has_room(window: Window, circuits: Count, circuit: CircuitMinutes) -> Bool {
+internal fn has_room(window: Window, circuits: Count, circuit: CircuitMinutes) -> Bool {
   (window.minutes() - 1) / circuit >= circuits
 }
