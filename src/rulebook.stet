@@ -37,6 +37,10 @@ pub data Rule {
 
 Rule is Json
 
+pub fn Rule.has_night_need(self) -> Bool {
+  @any_of.any(way => way.all_of.any(need => need.at_night))
+}
+
 // A kind of flying, such as floats with passengers at night.
 pub data Privilege { aircraft: Text, conditions: List<Condition> }
 

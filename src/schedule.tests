@@ -1,0 +1,73 @@
+import ./clock
+import ./samples { dark, date, dates, flown, need_of, rule_of }
+
+// The first ten days of June have two nights, with room for five circuits and then for three.
+fn in_june(rules: List<Rule>, logged: List<Entry> = []) -> List<Entry> {
+  var tables = Darkness.new()
+  tables.add("Bettles", date("2027-05-26"), dark("2027-05-27 00:00", "2027-05-27 03:00"))
+  tables.add("Bettles", date("2027-06-01"), dark("2027-06-02 01:00", "2027-06-02 01:51"))
+  tables.add("Bettles", date("2027-06-02"), dark("2027-06-03 01:00", "2027-06-03 01:31"))
+  free = Availability {
+    season: dates("2027-06-01", "2027-06-10"),
+    now: clock.noon,
+    away: [],
+    places: ["Bettles"],
+  }
+
+  lines(Logbook.new(logged, tables), rules, free, 10, []).sorted_by(line => line.date)
+}
+
+fn by_day(day: Str, activity: Str, count: Int) -> Entry {
+  flown(day, "", "wheels", activity, count)
+}
+
+fn by_night(day: Str, count: Int) -> Entry {
+  flown("{day} 01:00", "Bettles", "wheels", "landing", count)
+}
+
+fn night_landings(count: Int, days: Size) -> Need {
+  need_of(count, "landing", days, at_night: true)
+}
+
+test "a line has its whole count, as late as it can, and is raised and not repeated" {
+  rules = [3, 5].map(count => rule_of([[need_of(count, "landing", 6)]]))
+  expect in_june(rules, [by_day("2027-05-31", "landing", 1)])
+    == [by_day("2027-06-01", "landing", 5), by_day("2027-06-07", "landing", 5)]
+}
+
+test "night rules are settled first, and their lines count for the others" {
+  rules: List<Rule> = [rule_of([[need_of(3, "landing", 9)]]), rule_of([[night_landings(3, 10)]])]
+  expect in_june(rules, [by_night("2027-05-27", 3)]) == [by_night("2027-06-03", 3)]
+}
+
+test "a way that can't be completed leaves nothing behind" {
+  rule = rule_of([[need_of(1, "hold", 30), night_landings(6, 30)], [need_of(1, "check", 30)]])
+  expect in_june([rule]) == [by_day("2027-06-01", "check", 1)]
+}
+
+test "a line counts for the later needs of its own way" {
+  rule = rule_of([[night_landings(3, 10), need_of(3, "landing", 10)]])
+  expect in_june([rule], [by_night("2027-05-27", 3)]) == [by_night("2027-06-03", 3)]
+}
+
+test "an earlier start for the whole count beats a later one for what's missing" {
+  rules: List<Rule> = [rule_of([[night_landings(3, 9)]]), rule_of([[night_landings(4, 10)]])]
+  expect in_june(rules, [by_night("2027-05-27", 4)])
+    == [by_night("2027-06-02", 4), by_night("2027-06-03", 3)]
+}
+
+test "what's missing joins a line only if the night has room for both" {
+  // The second rule is met by the check through 7 June, and then lacks `more` landings.
+  more = each(1, 2)
+  rules: List<Rule> = [
+    rule_of([[night_landings(2, 9)]]),
+    rule_of([[night_landings(6 + more, 90)], [need_of(1, "check", 6)]]),
+  ]
+  expected: List<Entry> = if more == 1 {
+    [by_night("2027-06-03", 3)]
+  } else {
+    [by_night("2027-06-02", 2), by_night("2027-06-03", 2)]
+  }
+
+  expect in_june(rules, [by_night("2027-05-27", 4), by_day("2027-06-01", "check", 1)]) == expected
+}
