@@ -1,0 +1,119 @@
+// A plan for a whole season: the flying that keeps her current, and the gaps that it leaves.
+
+pub module
+
+import time { Date, TimeOfDay }
+import ./calendar { Dates }
+import ./clock
+import ./currency { NoRules }
+import ./darkness { Darkness }
+import ./gaps
+import ./logbook { Entry, Logbook }
+import ./nights { CircuitMinutes }
+import ./rulebook { Privilege, Rule, Rulebook }
+import ./schedule
+import ./starts { Availability }
+
+const max_days_ahead = 1000
+
+pub data Request {
+  today: Date,
+  through: Date,
+  places: List<Text>,  // Where to look for darkness. A tie goes to the first.
+  circuit: CircuitMinutes,
+  now: TimeOfDay = clock.noon,
+  privileges: List<Privilege> = [],  // With none, all the rules are planned.
+  away: List<Dates> = [],
+}
+
+pub data Plan {
+  dates: Dates,
+  lines: List<Entry>,        // Each is as she'd log it. Only a night line has a time and a place.
+  coverage: List<Coverage>,  // There's one for each chosen rule, in the rules' order.
+  warnings: List<Warning>,
+}
+
+// `gaps` has each longest run of days on which the rule still fails, earliest first.
+pub data Coverage { rule: Rule, gaps: List<Dates> }
+
+// There may be darkness that the plan couldn't use.
+pub type Warning = no_tables | first_missing_row(place: Text, date: Date)
+
+pub fn Plan.has_gaps(self) -> Bool { @coverage.any(each => not each.gaps.is_empty()) }
+
+pub type Problem = ends_before_today | too_far_ahead | no_rules(NoRules)
+
+pub Problem is Shown {
+  fn text(self) -> Text {
+    match self {
+      :ends_before_today => "a plan can't end before today"
+      :too_far_ahead => "a plan can't end over {max_days_ahead.with_commas()} days after today"
+      :no_rules(reason) => "{reason}"
+    }
+  }
+}
+
+pub fn plan(log: Logbook, book: Rulebook, request: Request) -> Plan fails Problem {
+  if request.through < request.today { fail :ends_before_today }
+  dates = Dates { first: request.today, last: request.through }
+  if dates.offset(request.through) > max_days_ahead { fail :too_far_ahead }
+  kinds = request.privileges.map(privilege => privilege.aircraft)
+  if kinds.first_where(kind => not book.has_rules_for(kind)) is some(aircraft) {
+    fail :no_rules(NoRules { aircraft })
+  }
+
+  rules = book.rules.filter(rule => request.chooses(rule))
+  free = Availability {
+    season: dates,
+    now: request.now,
+    away: request.away,
+    places: request.places,
+  }
+
+  lines = in_order(schedule.lines(log, rules, free, request.circuit, kinds), book)
+  Plan {
+    dates,
+    coverage: rules.map(rule => Coverage { rule, gaps: gaps.of_rule(log, lines, rule, dates) }),
+    lines,
+    warnings: if rules.any(rule => rule.has_night_need()) {
+      warnings(log.darkness, request)
+    } else {
+      []
+    },
+  }
+}
+
+fn Request.chooses(self, rule: Rule) -> Bool {
+  @privileges.is_empty() or @privileges.any(privilege => rule.governs(privilege))
+}
+
+fn in_order(lines: [Entry], book: Rulebook) -> List<Entry> {
+  lines.sorted_by(
+    line => (
+      line.date,
+      line.time?.ms_since_midnight() else -1,  // Untimed lines come first.
+      line.place[..],
+      position(book.aircraft, line.aircraft),
+      position(book.activities, line.activity),
+    )
+  )
+}
+
+// A rulebook that was built in code may use words that it doesn't declare. They come last.
+fn position(declared: [Text], word: Str) -> Int { declared.find(word) else declared.size }
+
+fn warnings(tables: Darkness, request: Request) -> List<Warning> {
+  if request.places.is_empty() { return [:no_tables] }
+
+  first_row = if request.now < clock.noon and request.today.plus_days(-1) is some(yesterday) {
+    yesterday
+  } else {
+    request.today
+  }
+
+  rows = first_row.through(request.through)
+  request.places.filter_map(place => {
+    date = try rows.first_where(row => tables.night(place, row.day_number()) is none)
+    Warning.first_missing_row(place, date)
+  })
+}
