@@ -73,3 +73,18 @@ pub fn Dates.days(self) -> List<Date> { @first.through(@last) }
 
 // How many days `day` comes after the first.
 pub fn Dates.offset(self, day: Date) -> Int { day.day_number() - @first.day_number() }
+
+pub Dates is Shown {
+  fn text(self) -> Text { "{@first}..{@last}" }
+}
+
+pub Dates is FromText {
+  misfit = "must be two dates in order, such as 2027-06-20..2027-07-04"
+
+  fn read(text: Str) -> Dates? {
+    (before, after) = text.cut_text("..")
+    first = try Date.parse(before)
+    last = try Date.parse(try after)
+    if first <= last { Dates { first, last } } else { none }
+  }
+}

@@ -28,3 +28,10 @@ test "a period that could be misunderstood is refused" {
 }
 
 expect Period.read("{Period.calendar_months(1000)}") == :calendar_months(1000)
+
+test "dates read back" (dates: Dates) { expect Dates.read("{dates}") == dates }
+
+test "dates that are malformed or backward are refused" {
+  rest = each("", "..", "..2027-06-19", "...2027-07-04", "..2027-06-31", "..2027-07-04..2027-07-05")
+  expect Dates.read("2027-06-20{rest}") is none
+}

@@ -4,12 +4,14 @@ import io
 import system
 import time { Date, TimeOfDay }
 import zone { LocalTime }
+import ./calendar { Dates }
 import ./clock
 import ./darkness { Darkness }
 import ./logbook { Logbook }
 import ./nights { CircuitMinutes }
 import ./report { Circuits }
-import ./rulebook { Rulebook }
+import ./rulebook { Condition, Privilege, Rulebook }
+import ./season
 import ./sheets
 import ./trip
 
@@ -27,12 +29,23 @@ type Command =
   | calendar  // show the last day of each privilege
   | practice(PracticeOptions)  // list the practice that's needed, and the last nights for it
   | trip(file: cli.File)  // say whether the legs in a CSV file are covered, and exit with 1 if not
+  | plan(PlanOptions)  // plan the flying for a whole season, and exit with 1 if it leaves a gap
 
 data PracticeOptions {
   through: Date?,  // meet the rules on this date, and not just on the day that each would lapse
 }
 
 PracticeOptions is cli.Cli { through as "--through DATE" }
+
+data PlanOptions {
+  through: Date,  // stay current from today through this date
+  privileges: List<KindAndConditions>,  // plan only what this needs, as in floats,passengers,night
+  away: List<Dates>,  // plan no flying on these days, as in 2027-06-20..2027-07-04
+}
+
+PlanOptions is cli.Cli {
+  through as "--through DATE", privileges as "--for PRIVILEGE", away as "--away DATES"
+}
 
 Options is cli.Cli {
   folder as "FOLDER",
@@ -55,6 +68,25 @@ HourAndMinute is FromText {
   fn read(text: Str) -> HourAndMinute? {
     if text.size != "HH:MM".size { return none }
     HourAndMinute { time: try TimeOfDay.parse(text) }
+  }
+}
+
+data KindAndConditions { privilege: Privilege }
+
+KindAndConditions is Shown {
+  fn text(self) -> Text {
+    @privilege.aircraft + @privilege.conditions.map(condition => ",{condition.name}").join("")
+  }
+}
+
+KindAndConditions is FromText {
+  misfit = "must be an aircraft kind, and then any of passengers, night and instruments"
+
+  fn read(text: Str) -> KindAndConditions? {
+    words = text.split(',').list()
+    var privilege = Privilege { aircraft: try words.first(), conditions: [] }
+    for word in words[1..] { privilege.conditions.push(try Condition.from_name(word)) }
+    KindAndConditions { privilege }
   }
 }
 
@@ -125,6 +157,20 @@ fn run(options: Options) -> Reply {
         text: report.trip_verdict(verdict, log, book, today, circuits),
         exit_code: if verdict.is_covered() { 0 } else { 1 },
       }
+    }
+    :plan(wanted) => {
+      request = season.Request {
+        today,
+        through: wanted.through,
+        places: circuits.places,
+        circuit: circuits.minutes,
+        now: circuits.now,
+        privileges: wanted.privileges.map(each => each.privilege),
+        away: wanted.away,
+      }
+
+      plan = season.plan(log, book, request) catch e { fail BadInput { message: "{e}" } }
+      Reply { text: report.season_plan(plan), exit_code: if plan.has_gaps() { 1 } else { 0 } }
     }
   }
 }

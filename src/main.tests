@@ -490,3 +490,227 @@ test "a file that's missing or wrong is named" with scenarios {
       == refusal("me/darkness.csv: place: can't be blank, on line 2")
   })
 }
+
+fn keep_only_bettles() {
+  rows =
+    darkness_file.utf8_lossy().lines().filter(row => not row.starts_with("Fairbanks")).join("\n")
+  write_file("me/darkness.csv", rows)
+}
+
+// `governed` and `when` are JSON lists.
+fn rule_text(name: Str, source: Str, governed: Str, when: Str, ways: List<List<Text>>) -> Text {
+  any_of = ways.map(needs => "\{\"all_of\": [{needs.join(", ")}]}").join(", ")
+  "\{\"name\": \"{name}\", \"source\": \"{source}\", \"aircraft\": {governed}, "
+    + "\"when\": {when}, \"any_of\": [{any_of}]}"
+}
+
+fn on_kinds(kinds: Str, need_on_wheels: Str) -> Text { need_on_wheels.replace(`["wheels"]`, kinds) }
+
+fn write_rules(rules: List<Text>) {
+  write_file(
+    "me/rules.json",
+    `{"aircraft": ["wheels", "floats", "skis", "simulator"], `
+      + `"activities": ["takeoff", "landing", "approach", "check"], `
+      + "\"rules\": [{rules.join(", ")}]}",
+  )
+}
+
+fn write_seaplane_pilot() {
+  write_rules(
+    [("Seaplane landings", "FAA", 3), ("Water landings", "insurer", 5)].map(
+      ((name, source, count)) => {
+        landings = on_kinds(`["floats"]`, need(count, "landing", "30 days"))
+        rule_text(name, source, `["floats"]`, `["passengers"]`, [[landings]])
+      }
+    )
+  )
+  write_logbook(["2027-05-01,,Bettles,floats,landing,5"])
+}
+
+fn write_night_landings(within: Str) {
+  kinds = `["wheels", "skis"]`
+  landings = on_kinds(kinds, need(3, "landing", within, at_night: true))
+  write_rules([rule_text("Night landings", "FAA", kinds, `["passengers", "night"]`, [[landings]])])
+}
+
+// After `rows`, it never gets dark at `place` from `first_light` through 2 June.
+fn write_early_summer(rows: List<Text>, place: Str, first_light: Str) {
+  light = samples.dates(first_light, "2027-06-02").days().map(day => "{place},{day},,")
+  write_file("me/darkness.csv", "place,date,begins,ends\n{(rows + light).join("\n")}")
+}
+
+test "a plan chains the last night of spring to one in August" with scenarios {
+  with_example(() => {
+    keep_only_bettles()
+    command = "me plan --through 2027-09-30 --today 2027-05-15 "
+      + "--at Bettles --for wheels,passengers,night --for floats,passengers"
+    expect run_command(command) == CommandResult {
+      stdout: """
+        Plan from 2027-05-15 through 2027-09-30
+        2027-05-26 01:47 at Bettles: 3 x takeoff on wheels
+        2027-05-26 01:47 at Bettles: 3 x landing on wheels
+        2027-06-28: 5 x landing on floats
+        2027-08-12: 3 x takeoff on floats
+        2027-08-12: 5 x landing on floats
+        2027-08-24 23:05 at Bettles: 3 x takeoff on wheels
+        2027-08-24 23:05 at Bettles: 3 x landing on wheels
+        2027-09-26: 5 x landing on floats
+        No gaps.
+        The first date missing from the table for Bettles is 2027-09-01.
+
+        """,
+    }
+  })
+}
+
+test "being away leaves gaps, which come by rule and exit with 1" with scenarios {
+  with_example(() => {
+    keep_only_bettles()
+    command = "me plan --through 2027-08-20 --today 2027-05-15 "
+      + "--for wheels,passengers,night,instruments --away 2027-05-15..2027-06-01"
+    expect run_command(command) == CommandResult {
+      exit_code: 1,
+      stdout: """
+        Plan from 2027-05-15 through 2027-08-20
+        2027-06-02: 6 x approach on wheels
+        2027-07-18 01:54 at Bettles: 3 x takeoff on wheels
+        2027-07-18 01:54 at Bettles: 3 x landing on wheels
+        GAP from 2027-07-04 through 2027-07-17: Landplane night landings (FAA)
+        GAP from 2027-06-01 through 2027-06-01: Instrument experience (FAA)
+
+        """,
+    }
+  })
+}
+
+test "two rules share a line, which comes before she leaves" with scenarios {
+  with_example(() => {
+    write_seaplane_pilot()
+    command = "me plan --through 2027-07-10 --today 2027-05-15 "
+      + "--away 2027-05-30..2027-05-31 --away 2027-07-01..2027-07-01"
+    expect run_command(command) == CommandResult {
+      stdout: """
+        Plan from 2027-05-15 through 2027-07-10
+        2027-05-29: 5 x landing on floats
+        2027-06-28: 5 x landing on floats
+        No gaps.
+
+        """,
+    }
+  })
+}
+
+test "a short night gets just what's missing" with scenarios {
+  with_example(() => {
+    write_night_landings("90 days")
+    write_logbook([
+      "2027-03-01,22:00,Bettles,skis,landing,1", "2027-04-20,01:00,Bettles,skis,landing,2",
+    ])
+    rows: List<Text> = [
+      "Bettles,2027-03-01,2027-03-01 19:30,2027-03-02 07:00",
+      "Bettles,2027-04-19,2027-04-19 23:30,2027-04-20 04:30",
+      "Bettles,2027-05-26,2027-05-27 01:53,2027-05-27 02:13",
+    ]
+    write_early_summer(rows, "Bettles", "2027-05-27")
+    expect run_command("me plan --through 2027-06-02 --today 2027-05-26") == CommandResult {
+      stdout: """
+        Plan from 2027-05-26 through 2027-06-02
+        2027-05-27 01:53 at Bettles: 1 x landing on wheels
+        No gaps.
+
+        """,
+    }
+  })
+}
+
+test "a night line may start now or at midnight, at the first place named" with scenarios {
+  with_example(() => {
+    write_night_landings("1 days")
+    write_logbook([])
+    rows: List<Text> = [
+      "Bettles,2027-05-19,2027-05-19 23:20,2027-05-20 00:55",
+      "Bettles,2027-05-20,2027-05-20 23:30,2027-05-21 00:45",
+      "Coldfoot,2027-05-19,2027-05-19 23:20,2027-05-20 00:55",
+      "Coldfoot,2027-05-20,2027-05-20 23:30,2027-05-21 00:45",
+    ]
+    write_early_summer(rows, "Coldfoot", "2027-05-21")
+    command = "me plan --through 2027-06-02 --today 2027-05-20 "
+      + "--now 00:10 --for skis,night,passengers --at Coldfoot --at Bettles"
+    expect run_command(command) == CommandResult {
+      exit_code: 1,
+      stdout: """
+        Plan from 2027-05-20 through 2027-06-02
+        2027-05-20 00:10 at Coldfoot: 3 x landing on skis
+        2027-05-21 00:00 at Coldfoot: 3 x landing on skis
+        GAP from 2027-05-23 through 2027-06-02: Night landings (FAA)
+        The first date missing from the table for Bettles is 2027-05-21.
+
+        """,
+    }
+  })
+}
+
+test "with no darkness tables, a plan uses the way that needs none" with scenarios {
+  with_example(() => {
+    ways: List<List<Text>> = [
+      [need(2, "approach", "90 days"), need(3, "landing", "90 days", at_night: true)],
+      [on_kinds(`["simulator", "wheels"]`, need(1, "check", "1 calendar months"))],
+    ]
+    write_rules([rule_text("Night proficiency", "insurer", `["wheels"]`, `["night"]`, ways)])
+    write_logbook([])
+    write_file("me/darkness.csv", "place,date,begins,ends\n")
+    expect run_command("me plan --through 2027-08-01 --today 2027-05-15") == CommandResult {
+      stdout: """
+        Plan from 2027-05-15 through 2027-08-01
+        2027-05-15: 1 x check on simulator
+        2027-06-30: 1 x check on simulator
+        2027-07-31: 1 x check on simulator
+        No gaps.
+        There are no darkness tables.
+
+        """,
+    }
+  })
+}
+
+test "a plan may need no flying" with scenarios {
+  with_example(() => {
+    write_seaplane_pilot()
+    expect run_command("me plan --through 2027-05-31 --today 2027-05-15") == CommandResult {
+      stdout: """
+        Plan from 2027-05-15 through 2027-05-31
+        No flying is planned.
+        No gaps.
+
+        """,
+    }
+  })
+}
+
+test "a plan is refused for a kind with no rules, or a date out of range" with scenarios {
+  with_example(() => {
+    write_seaplane_pilot()
+    expect run_command("me plan --through 2027-07-10 --today 2027-05-15 --for simulator,passengers")
+      == refusal("no rule governs the aircraft simulator")
+    expect run_command("me plan --through 2027-05-14 --today 2027-05-15")
+      == refusal("a plan can't end before today")
+    expect run_command("me plan --through 2030-02-09 --today 2027-05-15")
+      == refusal("a plan can't end over 1,000 days after today")
+  })
+}
+
+test "a plan's option that's missing or malformed is named" with scenarios {
+  with_example(() => {
+    for (options, named) in [
+      ("--for floats", "--through"),
+      ("--through 2027-07-10 --for floats,cargo", "--for"),
+      ("--through 2027-07-10 --for floats,", "--for"),
+      ("--through 2027-07-10 --away 2027-06-20", "--away"),
+      ("--through 2027-07-10 --away 2027-06-20..2027-06-19", "--away"),
+      ("--through 2027-07-10 --at Nowhere", "--at"),
+    ] {
+      reply = run_command("me plan --today 2027-05-15 {options}")
+      expect reply.exit_code == 2 and reply.stdout == "" and reply.stderr.lines()[0].contains(named)
+    }
+  })
+}

@@ -4,10 +4,11 @@ import unicode
 import ./clock
 import ./currency { Standing }
 import ./darkness { Darkness, Window }
-import ./logbook { Logbook }
+import ./logbook { Entry, Logbook }
 import ./nights { CircuitMinutes }
 import ./practice { Practice, Task }
 import ./rulebook { Names, Privilege, Rule, Rulebook }
+import ./season { Plan, Warning }
 import ./trip { LegVerdict, Verdict }
 
 // A row for each privilege, with its last day and the rules that end it.
@@ -201,4 +202,39 @@ fn describe_leg(verdict: LegVerdict) -> Text {
   }
 
   text
+}
+
+// The planned lines, then the gaps that they leave, and then what the darkness tables lack.
+pub fn season_plan(plan: Plan) -> Text {
+  var text = "Plan from {plan.dates.first} through {plan.dates.last}\n"
+  for line in plan.lines { text.add("{describe_line(line)}\n") }
+  if plan.lines.is_empty() { text.add("No flying is planned.\n") }
+
+  for each in plan.coverage {
+    for gap in each.gaps {
+      text.add("GAP from {gap.first} through {gap.last}: {title(each.rule)}\n")
+    }
+  }
+
+  if not plan.has_gaps() { text.add("No gaps.\n") }
+  for warning in plan.warnings { text.add("{describe_warning(warning)}\n") }
+  text
+}
+
+fn describe_line(line: Entry) -> Text {
+  when = if line.time is some(start) {
+    "{clock.at(line.date, start)} at {line.place}"
+  } else {
+    "{line.date}"
+  }
+
+  "{when}: {line.count} x {line.activity} on {line.aircraft}"
+}
+
+fn describe_warning(warning: Warning) -> Text {
+  match warning {
+    :no_tables => "There are no darkness tables."
+    :first_missing_row(place, date) =>
+      "The first date missing from the table for {place} is {date}."
+  }
 }
