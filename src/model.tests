@@ -14,7 +14,7 @@ import ./trip { Leg }
 const day_zero = Date { year: 2027, month: 12, day: 20 }
 const days = 200
 pub const kinds: List<Text> = ["wheels", "floats", "skis"]
-const activities: List<Text> = ["landing", "approach"]
+pub const activities: List<Text> = ["landing", "approach"]
 pub const places: List<Text> = ["Bettles", "Nome"]
 pub const day_length = 24 * 60
 
@@ -58,7 +58,7 @@ pub fn time_of(minute: Int) -> Text {
   "{date_of(day_of(minute))} {hour.zero_pad(2)}:{minute.floor_mod(60).zero_pad(2)}"
 }
 
-fn is_dark(rows: [Row], place: Str, minute: Int) -> Bool {
+pub fn is_dark(rows: [Row], place: Str, minute: Int) -> Bool {
   rows.any(row => row.begins <= minute < row.ends and row.place == place)
 }
 
