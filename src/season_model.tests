@@ -37,8 +37,26 @@ fn Wish.request(self, pilot: Pilot) -> Request {
   }
 }
 
+// Its needs all ask for the same flying, so that they raise one another's lines.
+fn draw_crowded_law(edit rng: Rng, name: Str) -> Law {
+  ways = List.filled_by(1 + rng.below(2), _ => List.filled_by(1 + rng.below(4), _ => Demand {
+    count: 1 + rng.below(6),
+    activity: "landing",
+    kinds: model.kinds,
+    at_night: rng.below(3) > 0,
+    length: rng.below(8),
+    in_months: false,
+  }))
+
+  Law { name, kinds: model.kinds, when: [], ways }
+}
+
 fn draw(edit rng: Rng) -> (Pilot, Wish) {
   var pilot = model.draw_pilot(edit rng)
+  is_crowded = rng.below(2) == 0
+  if is_crowded {
+    pilot.laws = List.filled_by(3, at => draw_crowded_law(edit rng, "Rule {at}"))
+  }
 
   // Short nights leave room for just what's missing, and nights that begin together make ties.
   longest = pick(edit rng, [21, 31, day_length])
@@ -53,7 +71,7 @@ fn draw(edit rng: Rng) -> (Pilot, Wish) {
   var places = copy model.places
   rng.shuffle(edit places)
   wish = Wish {
-    through: pilot.today + rng.below(70),
+    through: pilot.today + rng.below(if is_crowded { 25 } else { 70 }),
     places: places[..pick(edit rng, [0, 1, 2, 2, 2, 2])],
     circuit: pick(edit rng, [1, 10, 10, 10, 200]),
     privileges: List.filled_by(rng.below(3), _ => Privilege {
