@@ -16,6 +16,7 @@ import pilot/currency/logbook { Logbook }
 import pilot/currency/nights
 import pilot/currency/practice
 import pilot/currency/rulebook { Rulebook }
+import pilot/currency/season
 import pilot/currency/sheets
 import pilot/currency/trip
 
@@ -44,6 +45,12 @@ fn main() {
   small_hours = TimeOfDay { hour: 1, minute: 30, second: 0, ms: 0 }
   early = nights.outlook(log.darkness, "Bettles", today, plan.choices[0][1], 10, small_hours)
   if early.chances.first() is some(night) { Console.print("first night: {night.begins}") }
+
+  through = Date { year: 2027, month: 9, day: 30 }
+  request = season.Request { today, through, places: ["Bettles"], circuit: 10, privileges: [privilege] }
+  summer = season.plan(log, book, request)
+  if summer.lines.last() is some(line) { Console.print("last line: {line.date}") }
+  Console.print("gaps: {summer.has_gaps()}")
 }
 END
 
@@ -53,4 +60,6 @@ wheels with passengers at night: 2027-07-03
 covered: false
 last night: 2027-05-26 01:47
 first night: 2027-05-15 01:30
+last line: 2027-08-24
+gaps: false
 END

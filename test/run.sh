@@ -32,6 +32,14 @@ expect_text out '2027-05-26 01:47 to 2027-05-26 02:19, which counts through 2027
 expect_exit 1 "$PROGRAM" "$example" trip "$example/trip.csv" --today 2027-05-15
 expect_text out 'The trip is NOT COVERED'
 
+expect_exit 0 "$PROGRAM" "$example" plan --today 2027-05-15 --through 2027-09-30 --at Bettles \
+  --for wheels,passengers,night
+expect_text out '2027-08-24 23:05 at Bettles: 3 x landing on wheels'
+
+# What was planned isn't experience.
+expect_exit 0 "$PROGRAM" "$example" calendar --today 2027-08-25
+expect_text out 'wheels with passengers at night  LAPSED after 2027-07-03'
+
 # Without --today, the date is the local one. These two zones never share a date.
 for zone in AAA+12 BBB-13; do
   before=$(TZ=$zone date +%F)

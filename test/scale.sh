@@ -39,3 +39,10 @@ code=0
 "$PROGRAM" . trip trip.csv --today 2027-01-01 > out || code=$?
 test "$code" = 1
 test "$(grep -c '^Leg ' out)" = 2000
+
+# The longest plan runs on after the tables end, so the night rules search in vain for 500 days.
+code=0
+"$PROGRAM" . plan --today 2027-01-01 --through 2029-09-27 > out || code=$?
+test "$code" = 1
+grep -q '^2027-03-28 22:00 at P0: 3 x landing on wheels' out
+grep -q '^GAP from 2028-03-28 through 2029-09-27: Landplane night landings' out
