@@ -1,13 +1,16 @@
-// Proofs that the practice is enough. They compare the logbook that it was planned from, `log`,
+// Proofs that practice and plans are enough. They compare the logbook that they came from, `log`,
 // with the one that has `flights` as well, `later`.
 import time { Date, TimeOfDay }
 import ./clock
 import ./currency { is_met }
 import ./darkness { Darkness }
+import ./gaps
 import ./logbook { Entry, Logbook, worth }
 import ./nights { CircuitMinutes }
 import ./practice { Practice, Task, is_enough, is_exact }
 import ./rulebook { Need, Rule, Rulebook }
+import ./season { Plan, Request }
+import ./tally { planned_credit }
 import ./trip { Leg, Verdict, allows, is_in_time }
 
 pub spec fn is_logged(flights: [Entry], log: Logbook, later: Logbook) -> Bool {
@@ -236,4 +239,61 @@ proof fn credit_fades(log: Logbook, need: Need, today: Date, day: Date, target: 
   require day <= target
 
   claim log.credit(need, today, target) <= log.credit(need, today, day)
+}
+
+// Once she has logged a plan's lines, each chosen rule is met on each of its days that's outside
+// the rule's gaps. It's met on none inside them, unless by an entry that was dated after today.
+pub proof fn a_plan_fails_just_in_its_gaps(
+  log: Logbook,
+  book: Rulebook,
+  request: Request,
+  plan: Plan,
+  later: Logbook,
+  day: Date,
+) {
+  require season.plan(log, book, request) returns found and identical(found, plan)
+  require is_logged(plan.lines, log, later), request.today <= day <= request.through
+
+  claim every each in plan.coverage {
+    gaps.is_in(each.gaps, day) or is_met(later, each.rule, day, day)
+  }
+
+  claim if every entry in log.entries { entry.date <= request.today or entry.date > day } {
+    every each in plan.coverage {
+      not (gaps.is_in(each.gaps, day) and is_met(later, each.rule, day, day))
+    }
+  }
+
+  prove every need: Need {
+    later.credit(need, day, day) >= planned_credit(log, plan.lines, need, request.today, day)
+  } by {
+    credit_grows(log, need, request.today, plan.lines, later, day, day)
+  }
+
+  if every entry in log.entries { entry.date <= request.today or entry.date > day } {
+    prove every each in plan.coverage {
+      is_met(later, each.rule, day, day)
+        == gaps.is_kept(log, plan.lines, each.rule, request.today, day)
+    } by {
+      only_the_lines_are_new(log, each.rule, request.today, plan.lines, later, day)
+    }
+  }
+}
+
+proof fn only_the_lines_are_new(
+  log: Logbook,
+  rule: Rule,
+  today: Date,
+  lines: [Entry],
+  later: Logbook,
+  day: Date,
+) {
+  require is_logged(lines, log, later), today <= day
+  require every entry in log.entries { entry.date <= today or entry.date > day }
+
+  claim is_met(later, rule, day, day) == gaps.is_kept(log, lines, rule, today, day)
+
+  prove every need: Need {
+    later.credit(need, day, day) == planned_credit(log, lines, need, today, day)
+  }
 }

@@ -54,6 +54,31 @@ pub Problem is Shown {
 }
 
 pub fn plan(log: Logbook, book: Rulebook, request: Request) -> Plan fails Problem {
+  claim succeeds
+    == (0 <= request.through.day_number() - request.today.day_number() <= 1000
+      and every privilege in request.privileges {
+        any rule in book.rules { rule.aircraft.has(privilege.aircraft) }
+      })
+
+  claim if succeeds {
+    result.dates.first == request.today and result.dates.last == request.through
+  }
+
+  claim if succeeds {
+    every rule: Rule {
+      (any each in result.coverage { each.rule == rule })
+        == (book.rules.has(rule)
+          and (request.privileges.is_empty()
+            or any privilege in request.privileges { rule.governs(privilege) }))
+    }
+  }
+
+  claim if succeeds {
+    every each in result.coverage {
+      gaps.are_the_gaps(each.gaps, log, result.lines, each.rule, result.dates)
+    }
+  }
+
   if request.through < request.today { fail :ends_before_today }
   dates = Dates { first: request.today, last: request.through }
   if dates.offset(request.through) > max_days_ahead { fail :too_far_ahead }

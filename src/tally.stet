@@ -23,6 +23,14 @@ pub spec fn planned_credit(
 
 // The season begins today, so entries in the logbook that are dated later don't count.
 pub fn Tally.new(log: Logbook, lines: [Entry], need: Need, season: Dates) -> Tally {
+  claim result.need == need and result.season == season
+  claim every day: Date {
+    if season.has(day) {
+      result.missing(day)
+        == max(0, need.count - planned_credit(log, lines, need, season.first, day))
+    }
+  }
+
   var tally = Tally {
     need,
     season,
@@ -30,11 +38,33 @@ pub fn Tally.new(log: Logbook, lines: [Entry], need: Need, season: Dates) -> Tal
   }
 
   oldest = need.within.first_day(season.first)
-  for entry in log.entries {
+  for at, entry in log.entries {
+    invariant tally.need == need and tally.season == season
+    invariant every day: Date {
+      if season.has(day) {
+        tally.missing(day) == max(
+          0,
+          need.count
+            - log.entries[..at].sum(each => worth(each, need, log.darkness, season.first, day)),
+        )
+      }
+    }
+
     if oldest <= entry.date <= season.first { tally.add(entry, log.darkness) }
   }
 
-  for line in lines { tally.add(line, log.darkness) }
+  for at, line in lines {
+    invariant tally.need == need and tally.season == season
+    invariant every day: Date {
+      if season.has(day) {
+        tally.missing(day)
+          == max(0, need.count - planned_credit(log, lines[..at], need, season.first, day))
+      }
+    }
+
+    tally.add(line, log.darkness)
+  }
+
   tally
 }
 
@@ -46,6 +76,13 @@ pub fn Tally.missing(self, day: Date) -> Int {
 
 // Counts a flight from its date on, if it suits the need.
 pub fn Tally.add(edit self, flight: Entry, tables: Darkness) {
+  claim @need == old @need and @season == old @season
+  claim every day: Date {
+    if @season.has(day) {
+      @missing(day) == max(0, (old self).missing(day) - worth(flight, @need, tables, day, day))
+    }
+  }
+
   if not flight.suits(@need, tables) { return }
 
   first = @season.offset(max(flight.date, @season.first))
