@@ -69,6 +69,8 @@ pub fn ClockTime.date_before(self) -> Date {
 }
 
 pub fn ClockTime.time_of_day(self) -> TimeOfDay {
+  claim if self < end_of(calendar.end_of_calendar) { at(@date(), result) == self }
+
   minute = @minutes.floor_mod(minutes_a_day)
   TimeOfDay { hour: minute / 60, minute: minute % 60, second: 0, ms: 0 }
 }

@@ -17,7 +17,10 @@ pub fn lines(
   circuit: CircuitMinutes,
   preferred: [Text],
 ) -> List<Entry> {
+  claim every line in result { free.can_fly(line, log.darkness, circuit) }
+
   choices = Choices {
+    free,
     tables: log.darkness,
     untimed: starts.untimed(free),
     at_night: starts.at_night(free, log.darkness),
@@ -27,28 +30,24 @@ pub fn lines(
 
   // Night rules go first, since their lines count for the others too.
   var draft = Draft.new(log, rules, free.season)
-  for is_night_group in [true, false] {
-    group = rules.filter(rule => rule.has_night_need() == is_night_group)
-    for day in free.season.days() {
-      for rule in group {
-        for addition in draft.additions_for(rule, day, choices) {
-          draft.add(addition, log.darkness)
-        }
-      }
-    }
-  }
-
+  draft.settle(rules.filter(rule => rule.has_night_need()), choices)
+  draft.settle(rules.filter(rule => not rule.has_night_need()), choices)
   draft.lines.values()
 }
 
 // What the lines are chosen from.
-data Choices {
+type Choices {
+  free: read Availability,
   tables: read Darkness,
   untimed: List<Start>,
   at_night: List<Start>,
   circuit: CircuitMinutes,
   preferred: List<Text>,
 }
+  claim every start in @untimed { start.is_open(@free, @tables) }
+  claim every start in @at_night { start.is_open(@free, @tables) }
+
+spec fn Choices.allow(self, line: Entry) -> Bool { @free.can_fly(line, @tables, @circuit) }
 
 // All of a line but its count. Lines that share this are the same line.
 data Slot { date: Date, time: TimeOfDay?, place: Text, aircraft: Text, activity: Text }
@@ -74,10 +73,39 @@ fn Draft.new(log: Logbook, rules: [Rule], season: Dates) -> Draft {
   Draft { lines: Map(), tallies: Map.of(needs, need => (need, Tally.new(log, [], need, season))) }
 }
 
-fn Draft.add(edit self, addition: Addition, tables: Darkness) {
+spec fn Draft.can_be_flown(self, choices: Choices) -> Bool {
+  every _, line in @lines { choices.allow(line) }
+}
+
+fn Draft.settle(edit self, rules: [Rule], choices: Choices) {
+  proved require @can_be_flown(choices)
+
+  claim @can_be_flown(choices)
+
+  for day in choices.free.season.days() {
+    invariant @can_be_flown(choices)
+
+    for rule in rules {
+      invariant @can_be_flown(choices)
+
+      additions = @additions_for(rule, day, choices)
+      for addition in additions {
+        invariant @can_be_flown(choices)
+
+        @add(addition, choices)
+      }
+    }
+  }
+}
+
+fn Draft.add(edit self, addition: Addition, choices: Choices) {
+  proved require @can_be_flown(choices), choices.allow(addition.line)
+
+  claim @can_be_flown(choices)
+
   @lines[slot_of(addition.line)] = addition.line
   flight = Entry { ..addition.line, count: addition.added }
-  for _, edit each in @tallies { each.add(flight, tables) }
+  for _, edit each in @tallies { each.add(flight, choices.tables) }
 }
 
 fn Draft.missing(self, need: Need, day: Date) -> Int {
@@ -87,6 +115,8 @@ fn Draft.missing(self, need: Need, day: Date) -> Int {
 // What completes the first way that can be completed. There's nothing to add if none can, or if
 // the rule is already met.
 fn Draft.additions_for(self, rule: Rule, day: Date, choices: Choices) -> List<Addition> {
+  claim every addition in result { choices.allow(addition.line) }
+
   if rule.any_of.any(way => way.all_of.all(need => @missing(need, day) == 0)) { return [] }
   for way in rule.any_of {
     if @complete(way, day, choices) is some(additions) { return additions }
@@ -97,6 +127,10 @@ fn Draft.additions_for(self, rule: Rule, day: Date, choices: Choices) -> List<Ad
 
 // The draft isn't changed, since a later need may turn out to have no start.
 fn Draft.complete(self, way: Way, day: Date, choices: Choices) -> List<Addition>? {
+  claim if result is some(additions) {
+    every addition in additions { choices.allow(addition.line) }
+  }
+
   var pending = List<Addition>()
   for need in way.all_of {
     from = need.within.first_day(day)
@@ -125,6 +159,8 @@ fn Draft.place(
   pending: [Addition],
   total: pure fn(Int) -> Count,
 ) -> Addition? {
+  claim if result is some(addition) { choices.allow(addition.line) }
+
   aircraft = need.on.first_where(kind => choices.preferred.has(kind)) else need.on[0]
   candidates: [Start] = if need.at_night { choices.at_night } else { choices.untimed }
   start = try starts.choose(candidates, need.within.first_day(day), day, each => {

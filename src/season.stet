@@ -79,8 +79,15 @@ pub fn plan(log: Logbook, book: Rulebook, request: Request) -> Plan fails Proble
     }
   }
 
+  claim if succeeds {
+    every line in result.lines {
+      request.availability().can_fly(line, log.darkness, request.circuit)
+    }
+  }
+
   if request.through < request.today { fail :ends_before_today }
-  dates = Dates { first: request.today, last: request.through }
+  free = request.availability()
+  dates = free.season
   if dates.offset(request.through) > max_days_ahead { fail :too_far_ahead }
   kinds = request.privileges.map(privilege => privilege.aircraft)
   if kinds.first_where(kind => not book.has_rules_for(kind)) is some(aircraft) {
@@ -88,13 +95,6 @@ pub fn plan(log: Logbook, book: Rulebook, request: Request) -> Plan fails Proble
   }
 
   rules = book.rules.filter(rule => request.chooses(rule))
-  free = Availability {
-    season: dates,
-    now: request.now,
-    away: request.away,
-    places: request.places,
-  }
-
   lines = in_order(schedule.lines(log, rules, free, request.circuit, kinds), book)
   Plan {
     dates,
@@ -110,6 +110,17 @@ pub fn plan(log: Logbook, book: Rulebook, request: Request) -> Plan fails Proble
 
 fn Request.chooses(self, rule: Rule) -> Bool {
   @privileges.is_empty() or @privileges.any(privilege => rule.governs(privilege))
+}
+
+fn Request.availability(self) -> Availability {
+  require @today <= @through
+
+  Availability {
+    season: Dates { first: @today, last: @through },
+    now: @now,
+    away: @away,
+    places: @places,
+  }
 }
 
 fn in_order(lines: [Entry], book: Rulebook) -> List<Entry> {

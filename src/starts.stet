@@ -49,13 +49,54 @@ fn Availability.has(self, day: Date) -> Bool {
   @season.has(day) and not @away.any(dates => dates.has(day))
 }
 
+spec fn Availability.can_fly_on(self, day: Date) -> Bool {
+  @season.first <= day <= @season.last
+    and every dates in @away { day < dates.first or dates.last < day }
+}
+
+// A line is on a day of the season when she isn't away. If it has a time, that hasn't gone, and
+// it's dark at one of her places from then through the landing of its last circuit.
+pub spec fn Availability.can_fly(
+  self,
+  line: Entry,
+  tables: Darkness,
+  circuit: CircuitMinutes,
+) -> Bool {
+  time_of_day = line.time else return @can_fly_on(line.date) and line.place.is_empty()
+  takeoff = clock.at(line.date, time_of_day)
+  @can_fly_on(line.date)
+    and takeoff >= clock.at(@season.first, @now)
+    and @places.has(line.place)
+    and every moment: ClockTime {
+      if takeoff.minutes <= moment.minutes <= takeoff.minutes + line.count * circuit {
+        tables.is_in_a_window(line.place, moment)
+      }
+    }
+}
+
+pub spec fn Start.is_open(self, free: Availability, tables: Darkness) -> Bool {
+  match self {
+    :untimed(date) => free.can_fly_on(date)
+    :night(place, rest) => free.can_fly_on(rest.begins.date())
+      and rest.begins >= clock.at(free.season.first, free.now)
+      and free.places.has(place)
+      and every moment: ClockTime {
+        if rest.has(moment) { tables.is_in_a_window(place, moment) }
+      }
+  }
+}
+
 // Latest first.
 pub fn untimed(free: Availability) -> List<Start> {
+  claim every start in result { start is :untimed(date) and free.can_fly_on(date) }
+
   free.season.days().reversed().filter(day => free.has(day)).map(day => Start.untimed(day))
 }
 
 // Latest first, with tied places in their given order.
 pub fn at_night(free: Availability, tables: Darkness) -> List<Start> {
+  claim every start in result { start.is_open(free, tables) }
+
   now = clock.at(free.season.first, free.now)
   var found = List<Start>()
   for place in free.places {
@@ -77,6 +118,8 @@ pub fn at_night(free: Availability, tables: Darkness) -> List<Start> {
 // Of the starts that fit, the latest from `from` on that's before `day`, or else the earliest on
 // `day`. They have to be latest first, and a tie goes to the first.
 pub fn choose(starts: [Start], from: Date, day: Date, fits: pure fn(Start) -> Bool) -> Start? {
+  claim if result is some(start) { starts.has(start) and fits(start) }
+
   on_day = first_before(starts, clock.end_of(day))
   before_day = first_before(starts, clock.start_of(day))
   too_old = first_before(starts, clock.start_of(from))
