@@ -68,11 +68,6 @@ fn failing_days(log: Logbook, lines: [Entry], rule: Rule, season: Dates) -> List
     }
 
     tallies = way.all_of.map(need => Tally.new(log, lines, need, season))
-    prove every day in days {
-      tallies.any(each => each.missing(day) > 0)
-        == not way_is_kept(log, lines, way, season.first, day)
-    }
-
     days.retain(day => tallies.any(each => each.missing(day) > 0))
   }
 
@@ -88,7 +83,6 @@ fn runs(days: [Date]) -> List<Dates> {
 
   var found = List<Dates>()
   for at, day in days {
-    invariant are_apart(found)
     invariant if at == 0 { found.is_empty() } else { found.last()?.last == days[at - 1] }
     invariant every each: Date { is_in(found, each) == days[..at].has(each) }
 

@@ -267,6 +267,7 @@ pub proof fn a_plan_fails_just_in_its_gaps(
   prove every need: Need {
     later.credit(need, day, day) >= planned_credit(log, plan.lines, need, request.today, day)
   } by {
+    // An entry that's dated after today can only add to what was planned.
     credit_grows(log, need, request.today, plan.lines, later, day, day)
   }
 

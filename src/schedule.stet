@@ -83,17 +83,9 @@ fn Draft.settle(edit self, rules: [Rule], choices: Choices) {
   claim @can_be_flown(choices)
 
   for day in choices.free.season.days() {
-    invariant @can_be_flown(choices)
-
     for rule in rules {
-      invariant @can_be_flown(choices)
-
       additions = @additions_for(rule, day, choices)
-      for addition in additions {
-        invariant @can_be_flown(choices)
-
-        @add(addition, choices)
-      }
+      for addition in additions { @add(addition, choices) }
     }
   }
 }

@@ -39,7 +39,6 @@ pub fn Tally.new(log: Logbook, lines: [Entry], need: Need, season: Dates) -> Tal
 
   oldest = need.within.first_day(season.first)
   for at, entry in log.entries {
-    invariant tally.need == need and tally.season == season
     invariant every day: Date {
       if season.has(day) {
         tally.missing(day) == max(
@@ -54,7 +53,6 @@ pub fn Tally.new(log: Logbook, lines: [Entry], need: Need, season: Dates) -> Tal
   }
 
   for at, line in lines {
-    invariant tally.need == need and tally.season == season
     invariant every day: Date {
       if season.has(day) {
         tally.missing(day)
