@@ -2,7 +2,7 @@
 
 Reads a pilot's logbook against her recent-experience rules. It shows when each privilege lapses,
 whether a planned trip is covered, what practice she needs, and the last nights that are dark
-enough for it. It's a library, with a small command.
+enough for it. It also plans a whole season's flying. It's a library, with a small command.
 
 The files in example/ are made up, and their rules and darkness times aren't fit to fly by.
 
@@ -13,6 +13,8 @@ Build it with `stet build -o out/currency`. Then:
     out/currency example calendar --today 2027-05-15
     out/currency example practice --today 2027-05-15 --through 2027-08-20 --at Bettles
     out/currency example trip example/trip.csv --today 2027-05-15
+    out/currency example plan --today 2027-05-15 --through 2027-09-30 --at Bettles \
+      --for wheels,passengers,night
 
 The second asks how to stay current across the summer. Part of its answer is:
 
@@ -25,11 +27,26 @@ The second asks how to stay current across the summer. Part of its answer is:
             2027-05-25 01:41 to 2027-05-25 02:24, which counts through 2027-08-23
             2027-05-26 01:47 to 2027-05-26 02:19, which counts through 2027-08-24
 
+The last plans the flying that keeps her current on every day through September:
+
+    Plan from 2027-05-15 through 2027-09-30
+    2027-05-26 01:47 at Bettles: 3 x takeoff on wheels
+    2027-05-26 01:47 at Bettles: 3 x landing on wheels
+    2027-08-24 23:05 at Bettles: 3 x takeoff on wheels
+    2027-08-24 23:05 at Bettles: 3 x landing on wheels
+    No gaps.
+    The first date missing from the table for Bettles is 2027-09-01.
+
+A plan may run up to 1,000 days past today. A `GAP` line gives the days on which a rule still fails.
+`--for` is an aircraft kind and then any conditions, and without it every rule is planned.
+`--away 2027-06-20..2027-07-04` dates no flying on those days, ends included. Both may be repeated.
+Planned flying counts for the other commands only once it's in the logbook.
+
 Without `--today` it's the machine's date. Darkness is offered from `--now HH:MM` on, which is the
 time today on the files' clock. Without it, that's noon if `--today` is given, and otherwise the
 machine's local time. `--circuit MINUTES` says how long a night takeoff and landing takes (10 by
 default), and without `--at` every place that has a table is listed. The exit code is 1 if a trip
-isn't covered, 2 for bad input and 3 if the output was lost.
+isn't covered or a plan has a gap, 2 for bad input and 3 if the output was lost.
 
 ## The files
 
@@ -59,6 +76,9 @@ follows. A logbook or darkness file may be blank, or have only its header.
 - Rules can't say that only a check mends a long lapse.
 - A window across a clock change is measured as written, so it may be an hour out.
 - If your files aren't on the machine's clock, you must give `--today` and `--now`.
+- On a planned line's date, its rule may be met only once the line is flown.
+- A window has room for each planned line by itself, not for all the lines that start in it.
+- A plan doesn't consider travel between places.
 
 ## The library
 
@@ -74,6 +94,7 @@ test/library.sh has a small program that uses all of these:
 | `trip.review(log, book, legs, today)` | whether each leg is covered |
 | `practice.to_keep(log, rule, today, through)` | the tasks that meet a rule |
 | `nights.outlook(log.darkness, place, today, task, minutes, time_today)` | the nights that have room for a task, from that `TimeOfDay` on (noon if it's left out) |
+| `season.plan(log, book, season.Request { today, through, places, circuit })` | a season's lines, gaps and missing rows. A request may also have `now`, `privileges` and `away`, and `log.darkness.places()` gives every place |
 
 ## What's proved
 
@@ -111,11 +132,19 @@ For any logbook, rules and tables, once they've been read:
   whole need. A gap is flagged just when the table lacks a row that could fall in the task's dates
   or before that night, from today's row on, or from yesterday's if it's before noon. Where that time
   is empty, a missing row beside it may still be flagged, unless it's yesterday's.
+- A plan is refused just when it ends before today or over 1,000 days ahead, or no rule governs a
+  kind that's asked for. It's for just the rules that the privileges need, or all if none is given.
+- Once a plan's lines are logged, each chosen rule is met on each day of the plan outside its gaps.
+  It's met on none inside them, unless the logbook already had entries dated after today. A rule's
+  gaps are within the plan and in order, and no two could be joined.
+- Each line is dated from today through the plan's last day, and never when she's away. One that has
+  a time starts no sooner than now, at a place that was searched, and it's dark there through the
+  landing of its last circuit.
 
 Nothing proves that there's time or darkness in which to fly the practice.
 
 The proofs take dates and times of day from Stet's `time`, and cover turning them into minutes. They
-stop at the library's answers. Those about flying the practice are in src/proved.stet.
+stop at the library's answers. Those about flying the practice or a plan are in src/proved.stet.
 
 ## What's only tested
 
@@ -124,13 +153,16 @@ stop at the library's answers. Those about flying the practice are in src/proved
 - Putting the answers into words, including each printed date and warning, and the order of the
   practice list.
 - The warning of a lapse in a trip's practice.
+- Which lines a plan chooses, their order, and the missing rows that it names. A plan with no flying
+  and true gaps would meet the claims.
 - The notes about a leg that lacks a darkness table, and entries that weren't counted.
 
 Standings, trips and each line of the three reports are compared with a slow model on random pilots,
 in src/model.tests and src/report.tests. Their times cluster at dusk, dawn and midnight, their
 tables have gaps, and their trips have up to four legs. They also fly the practice that they're
 given. Files with stray quotes or missing columns are drawn in src/sheets.tests. test/scale.sh runs
-each command on 200,000 entries.
+each command on 200,000 entries, with a plan for 1,000 days. Plans are compared with a slow model of
+their own, and flown, in src/season_model.tests.
 
 ## What's checked at run time
 
