@@ -118,6 +118,8 @@ pub fn at_night(free: Availability, tables: Darkness) -> List<Start> {
 // Of the starts that fit, the latest from `from` on that's before `day`, or else the earliest on
 // `day`. They have to be latest first, and a tie goes to the first.
 pub fn choose(starts: [Start], from: Date, day: Date, fits: pure fn(Start) -> Bool) -> Start? {
+  require from <= day
+
   claim if result is some(start) { starts.has(start) and fits(start) }
 
   on_day = first_before(starts, clock.end_of(day))
