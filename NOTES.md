@@ -1,12 +1,12 @@
 # Notes
 
 ## Open questions
-- **Should `plan` count logbook entries that are dated after today?** It doesn't, by rule 3. So if I
-  leave one in the logbook, it may meet a rule inside a gap once its date has come.
-- **How are a plan's lines ordered "by place"?** We go by the place's name. `practice`'s order only
-  decides which of two tied places gets a line.
-- **May a night line's circuits run past midnight into a day when I'm away?** They may, since the line
-  is dated by its start.
+- **Where should a line go if I can't fly it `--spare` days earlier?** That date may have gone, I may be
+  away, or its place may have no start with room for it then. Rule 9 outranks the move, so the line
+  stays where it was, as it does when the date is too old. We try no other date or place, and the
+  answer doesn't say which lines got no spare days.
+- **What if only the last start on the earlier date is too short?** By rule 9 the line can't take it, so
+  it takes that place's last start on that date that has room.
 
 ## Rules that must always hold
 1. My privilege holds through the last day that I'm shown and, without more flying, fails on the
@@ -24,6 +24,7 @@
 9. A night line is dark at its place through its last circuit, and no line is in the past or on a day
    when I'm away.
 10. Planned flying is never experience in `calendar`, `practice` or `trip`.
+11. A line that's moved for spare days still counts on the failing day that it was chosen for.
 
 ## Other rules
 - The flight's day isn't one of the 90, so a landing on 1 January counts through 1 April (31 March in
@@ -41,7 +42,8 @@
 - A file in the folder is refused if it's a link that leads out of the folder.
 - Places match by their exact spelling. An entry at a place or on a date with no table isn't night.
 - A night entry also counts toward a need that doesn't ask for night.
-- An entry dated after today isn't counted.
+- An entry dated after today isn't counted, even by `plan`. So if I leave one in the logbook, it may meet
+  a rule inside a gap once its date has come. That's the one exception to rule 8.
 - Calendar months run to the end of the last month: a check on 14 November lasts 6 calendar months
   through 31 May. Plain "months" is refused. A period that runs past 9999 ends on 9999-12-31.
 - A privilege is an aircraft kind with the conditions that one of its rules names. It needs every
@@ -77,6 +79,14 @@
   same window must outlast its circuits. Tied places go in `practice`'s order.
 - Only if no start has room for the whole count, even on the failing day, is just what's missing
   added. If that raises a line, the window must have room for the line's new total.
+- With `--spare`, a line moves that many days earlier as soon as it's chosen, so later lines go by its
+  new date. It stays if that date would be too old to count on its failing day.
+- A night line that moves keeps its place, and takes the last start there on the earlier date.
+- A line that moves raises the same line on its new date, as it would have on the old one: to the whole
+  count, or by just what's missing. What was already planned on the old date stays as it was.
+- A night line is dated by its start, so its circuits may run past midnight into a day when I'm away.
+- A plan's lines at the same minute are listed by the place's name. `practice`'s order only decides
+  which of two tied places gets a line.
 - A plan's gaps are found once all its lines are, so one rule's lines may shorten another's gap.
 - A plan runs at most 1,000 days past today. A `--for` whose kind has rules, but none for its
   conditions, is accepted and chooses none. `--away` ranges may overlap, or lie outside the plan.
