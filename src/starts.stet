@@ -18,6 +18,15 @@ fn Start.begins(self) -> ClockTime {
   }
 }
 
+fn Start.date(self) -> Date { @begins().date() }
+
+fn Start.place(self) -> Str {
+  match self {
+    :untimed(_) => ""
+    :night(place, _) => place
+  }
+}
+
 pub fn Start.has_room(self, count: Count, circuit: CircuitMinutes) -> Bool {
   match self {
     :untimed(_) => true
@@ -127,6 +136,31 @@ pub fn choose(starts: [Start], from: Date, day: Date, fits: pure fn(Start) -> Bo
   too_old = first_before(starts, clock.start_of(from))
   if starts[before_day..too_old].first_where(fits) is some(latest) { return latest }
   starts[on_day..before_day].filter(fits).min_by(start => start.begins())
+}
+
+// Chooses a start, and then moves it to the last that fits at the same place `spare` days earlier.
+// It stays if that's before `from`, or if there's no such start, as on a day when she's away.
+pub fn choose_with_spare(
+  starts: [Start],
+  from: Date,
+  day: Date,
+  spare: Size,
+  fits: pure fn(Start) -> Bool,
+) -> Start? {
+  require from <= day
+
+  claim if result is some(start) { starts.has(start) and fits(start) }
+
+  chosen = try choose(starts, from, day, fits)
+  if spare == 0 { return chosen }  // It may not be the last start on its own date.
+
+  earlier = chosen.date().plus_days(-spare) else return chosen
+  if earlier < from { return chosen }
+
+  on_date = first_before(starts, clock.end_of(earlier))
+  before_date = first_before(starts, clock.start_of(earlier))
+  starts[on_date..before_date].first_where(each => each.place() == chosen.place() and fits(each))
+    else chosen
 }
 
 fn first_before(starts: [Start], moment: ClockTime) -> Int {

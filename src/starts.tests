@@ -55,3 +55,61 @@ test "an untimed line may have any day of the season on which she isn't away" {
 
   expect untimed(free) == [:untimed(date("2027-05-24")), :untimed(date("2027-05-20"))]
 }
+
+// Bettles is dark until 01:00 on 20 May, and for half an hour that evening. Coldfoot is dark later
+// that evening, and on 21 May. Bettles has the last night, on 23 May.
+fn with_spare(spare: Size, from: Str, count: Count, away: List<Dates> = []) -> Text? {
+  var tables = Darkness.new()
+  tables.add("Bettles", date("2027-05-19"), dark("2027-05-19 23:00", "2027-05-20 01:00"))
+  tables.add("Bettles", date("2027-05-20"), dark("2027-05-20 22:00", "2027-05-20 22:30"))
+  tables.add("Coldfoot", date("2027-05-20"), dark("2027-05-20 23:00", "2027-05-21 02:00"))
+  tables.add("Bettles", date("2027-05-22"), dark("2027-05-23 01:00", "2027-05-23 03:00"))
+  free = Availability {
+    season: dates("2027-05-19", "2027-05-25"),
+    now: TimeOfDay.parse("23:55") else panic("a test has a bad time"),
+    away,
+    places: ["Coldfoot", "Bettles"],
+  }
+
+  start = try choose_with_spare(
+    at_night(free, tables),
+    date(from),
+    date("2027-05-25"),
+    spare,
+    each => each.has_room(count, 10),
+  )
+  "{start.begins()} {start.place()}"
+}
+
+const unmoved: Str = "2027-05-23 01:00 Bettles"
+
+test "a night line moves to its own place's last start with room on the earlier date" {
+  expect with_spare(3, "2027-05-20", 2) == "2027-05-20 22:00 Bettles"
+  expect with_spare(3, "2027-05-20", 3) == "2027-05-20 00:00 Bettles"
+  expect with_spare(4, "2027-05-01", 3) == "2027-05-19 23:55 Bettles"
+}
+
+test "a line stays if the earlier date is too old" {
+  expect with_spare(3, "2027-05-21", 2) == unmoved
+}
+
+test "a line stays if it couldn't be flown on the earlier date" {
+  expect with_spare(1, "2027-05-01", 2) == unmoved  // It's dark nowhere.
+  expect with_spare(2, "2027-05-01", 2) == unmoved  // It's dark only at Coldfoot.
+  expect with_spare(3, "2027-05-01", 6) == unmoved  // Neither start has room.
+  expect with_spare(4, "2027-05-01", 7) == unmoved  // Too much of the night has gone.
+  expect with_spare(5, "2027-05-01", 2) == unmoved  // That was yesterday.
+  expect with_spare(3, "2027-05-01", 2, [dates("2027-05-20", "2027-05-20")]) == unmoved
+}
+
+test "a line on its failing day keeps the earliest start, with or without spare days" {
+  spare = each(0, 1)
+  start = choose_with_spare(
+    nights_from("00:10"),
+    date("2027-05-01"),
+    date("2027-05-20"),
+    spare,
+    _ => true,
+  )
+  expect start == :night("Coldfoot", window("2027-05-20 00:10", "2027-05-20 00:55"))
+}
