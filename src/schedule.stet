@@ -9,13 +9,14 @@ import ./starts { Availability, Start }
 import ./tally { Tally }
 
 // The lines for `rules`, in no special order. Each is in one of the `preferred` aircraft kinds, if
-// its need allows any.
+// its need allows any, and is moved `spare` days earlier if it can be.
 pub fn lines(
   log: Logbook,
   rules: [Rule],
   free: Availability,
   circuit: CircuitMinutes,
   preferred: [Text],
+  spare: Size,
 ) -> List<Entry> {
   claim every line in result { free.can_fly(line, log.darkness, circuit) }
 
@@ -26,6 +27,7 @@ pub fn lines(
     at_night: starts.at_night(free, log.darkness),
     circuit,
     preferred,
+    spare,
   }
 
   // Night rules go first, since their lines count for the others too.
@@ -43,6 +45,7 @@ type Choices {
   at_night: List<Start>,
   circuit: CircuitMinutes,
   preferred: List<Text>,
+  spare: Size,
 }
   claim every start in @untimed { start.is_open(@free, @tables) }
   claim every start in @at_night { start.is_open(@free, @tables) }
@@ -141,8 +144,9 @@ fn Draft.complete(self, way: Way, day: Date, choices: Choices) -> List<Addition>
   pending
 }
 
-// A need's line, at the best start that has room for it. `total` gives its count from the count
-// that's already planned there, which is less than the need's, or the need wouldn't be short.
+// A need's line, at the best start that has room for it, after any move for spare days. `total`
+// gives its count from the count that's already planned there, which is less than the need's, or
+// the need wouldn't be short.
 fn Draft.place(
   self,
   need: Need,
@@ -155,7 +159,8 @@ fn Draft.place(
 
   aircraft = need.on.first_where(kind => choices.preferred.has(kind)) else need.on[0]
   candidates: [Start] = if need.at_night { choices.at_night } else { choices.untimed }
-  start = try starts.choose(candidates, need.within.first_day(day), day, each => {
+  from = need.within.first_day(day)
+  start = try starts.choose_with_spare(candidates, from, day, choices.spare, each => {
     // Most starts that are too short can be passed over without looking up their line.
     each.has_room(total(0), choices.circuit)
       and each.has_room(

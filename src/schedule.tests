@@ -2,7 +2,7 @@ import ./clock
 import ./samples { dark, date, dates, flown, need_of, rule_of }
 
 // The first ten days of June have two nights, with room for five circuits and then for three.
-fn in_june(rules: List<Rule>, logged: List<Entry> = []) -> List<Entry> {
+fn in_june(rules: List<Rule>, logged: List<Entry> = [], spare: Size = 0) -> List<Entry> {
   var tables = Darkness.new()
   tables.add("Bettles", date("2027-05-26"), dark("2027-05-27 00:00", "2027-05-27 03:00"))
   tables.add("Bettles", date("2027-06-01"), dark("2027-06-02 01:00", "2027-06-02 01:51"))
@@ -14,7 +14,7 @@ fn in_june(rules: List<Rule>, logged: List<Entry> = []) -> List<Entry> {
     places: ["Bettles"],
   }
 
-  lines(Logbook.new(logged, tables), rules, free, 10, []).sorted_by(line => line.date)
+  lines(Logbook.new(logged, tables), rules, free, 10, [], spare).sorted_by(line => line.date)
 }
 
 fn by_day(day: Str, activity: Str, count: Int) -> Entry {
@@ -70,4 +70,46 @@ test "what's missing joins a line only if the night has room for both" {
   }
 
   expect in_june(rules, [by_night("2027-05-27", 4), by_day("2027-06-01", "check", 1)]) == expected
+}
+
+test "a line that moves raises the same line on its new date" {
+  rules = [3, 5].map(count => rule_of([[need_of(count, "landing", 7)]]))
+  expect in_june(rules, [by_day("2027-05-31", "landing", 5)], spare: 2)
+    == [by_day("2027-06-05", "landing", 5)]
+}
+
+test "a line that moves leaves what was already planned on its old date" {
+  // The first rule's line stays on 7 June, since 4 June is too old for it.
+  rules: List<Rule> = [
+    rule_of([[need_of(1, "landing", 3)], [need_of(1, "check", 7)]]),
+    rule_of([[need_of(5, "landing", 7)]]),
+  ]
+  logged: List<Entry> = [by_day("2027-05-31", "check", 1), by_day("2027-05-31", "landing", 5)]
+  expect in_june(rules, logged, spare: 3)
+    == [by_day("2027-06-04", "landing", 5), by_day("2027-06-07", "landing", 1)]
+}
+
+test "the later needs of a way go by a line's new date" {
+  rule = rule_of([[need_of(3, "landing", 9), need_of(1, "landing", 3)], [need_of(1, "check", 7)]])
+  logged: List<Entry> = [by_day("2027-05-31", "check", 1)]
+  expect in_june([rule], logged) == [by_day("2027-06-07", "landing", 3)]
+  expect in_june([rule], logged, spare: 3)
+    == [by_day("2027-06-04", "landing", 3), by_day("2027-06-07", "landing", 1)]
+}
+
+test "what's missing joins a line on its new date only if that night has room for both" {
+  // The first rule has four landings on 2 June. The second lacks `more` once its check is too old.
+  more = each(1, 2)
+  rules: List<Rule> = [
+    rule_of([[night_landings(4, 10)]]),
+    rule_of([[night_landings(8 + more, 90)], [need_of(1, "check", 7)]]),
+  ]
+  expected: List<Entry> = if more == 1 {
+    [by_night("2027-06-02", 5)]
+  } else {
+    [by_night("2027-06-02", 4), by_night("2027-06-03", 2)]
+  }
+
+  logged: List<Entry> = [by_night("2027-05-27", 4), by_day("2027-06-01", "check", 1)]
+  expect in_june(rules, logged, spare: 1) == expected
 }

@@ -16,6 +16,8 @@ import ./starts { Availability }
 
 const max_days_ahead = 1000
 
+pub type SpareDays = Int where 0 <= it <= 30
+
 pub data Request {
   today: Date,
   through: Date,
@@ -24,6 +26,7 @@ pub data Request {
   now: TimeOfDay = clock.noon,
   privileges: List<Privilege> = [],  // With none, all the rules are planned.
   away: List<Dates> = [],
+  spare: SpareDays = 0,  // Each line is dated this many days early, if it can be.
 }
 
 pub data Plan {
@@ -95,7 +98,7 @@ pub fn plan(log: Logbook, book: Rulebook, request: Request) -> Plan fails Proble
   }
 
   rules = book.rules.filter(rule => request.chooses(rule))
-  lines = in_order(schedule.lines(log, rules, free, request.circuit, kinds), book)
+  lines = in_order(schedule.lines(log, rules, free, request.circuit, kinds, request.spare), book)
   Plan {
     dates,
     coverage: rules.map(rule => Coverage { rule, gaps: gaps.of_rule(log, lines, rule, dates) }),

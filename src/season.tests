@@ -49,6 +49,7 @@ test "a plan may touch either end of the calendar" {
   request = Request {
     ..asking(day, day),
     places: ["Nome"],
+    spare: each(0, 30),
     now: TimeOfDay.from_ms_since_midnight(0),
   }
 

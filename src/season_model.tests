@@ -1,4 +1,4 @@
-// A slow model of `plan`, from the ticket's words. It tries each minute of darkness, and counts her
+// A slow model of `plan`, from the tickets' words. It tries each minute of darkness, and counts her
 // flights again for every question.
 import random { Rng }
 import ./calendar { Dates }
@@ -14,6 +14,7 @@ data Wish {
   circuit: Int,
   privileges: List<Privilege>,
   away: List<(Int, Int)>,
+  spare: Int,
 }
 
 fn Wish.is_away(self, day: Int) -> Bool { @away.any(((first, last)) => first <= day <= last) }
@@ -34,6 +35,7 @@ fn Wish.request(self, pilot: Pilot) -> Request {
     now: pilot.time_today(),
     privileges: @privileges,
     away: @away.map(((first, last)) => Dates { first: date_of(first), last: date_of(last) }),
+    spare: @spare,
   }
 }
 
@@ -51,7 +53,7 @@ fn draw_crowded_law(edit rng: Rng, name: Str) -> Law {
   Law { name, kinds: model.kinds, when: [], ways }
 }
 
-fn draw(edit rng: Rng) -> (Pilot, Wish) {
+fn draw(edit rng: Rng, has_spare: Bool) -> (Pilot, Wish) {
   var pilot = model.draw_pilot(edit rng)
   is_crowded = rng.below(2) == 0
   if is_crowded {
@@ -82,6 +84,7 @@ fn draw(edit rng: Rng) -> (Pilot, Wish) {
       first = pilot.today - 5 + rng.below(70)
       (first, first + rng.below(12))
     }),
+    spare: if has_spare { 1 + rng.below(pick(edit rng, [2, 7, 30])) } else { 0 },
   }
 
   (pilot, wish)
@@ -115,21 +118,17 @@ fn openings(pilot: Pilot, wish: Wish) -> List<Opening> {
   found.filter(opening => not wish.is_away(day_of(opening.minute)))
 }
 
-// `lines` with a line for `demand`. It has the whole count, or else `just` so many more.
-fn with_line(
+// `lines` with a line for `demand`, at the first of `tried` that has room, and which one that is.
+// It has the whole count, or else `just` so many more.
+fn at_first_with_room(
   lines: [Flight],
   demand: Demand,
-  day: Int,
   just: Int?,
   wish: Wish,
-  all: [Opening],
-) -> List<Flight>? {
+  tried: [Opening],
+) -> (List<Flight>, Opening)? {
   named = demand.kinds.filter(kind => wish.privileges.any(each => each.aircraft == kind))
-  usable = all.filter(each => (each.dawn is not none) == demand.at_night)
-  before = usable.filter(each => demand.first_day(day) <= day_of(each.minute) < day)
-  on_the_day = usable.filter(each => day_of(each.minute) == day)
-  for opening in before.sorted_by(each => -each.minute)
-      + on_the_day.sorted_by(each => each.minute) {
+  for opening in tried {
     empty = Flight {
       minute: opening.minute,
       is_timed: demand.at_night,
@@ -144,10 +143,33 @@ fn with_line(
     planned = lines.sum(line => line.count) - others.sum(line => line.count)
     count = if just is some(more) { planned + more } else { demand.count }
     if opening.dawn is some(dawn) and opening.minute + count * wish.circuit >= dawn { continue }
-    return others + [Flight { ..empty, count }]
+    return (others + [Flight { ..empty, count }], opening)
   }
 
   none
+}
+
+// `lines` with a line for `demand` on a failing day, which is chosen and then moved.
+fn with_line(
+  lines: [Flight],
+  demand: Demand,
+  day: Int,
+  just: Int?,
+  wish: Wish,
+  all: [Opening],
+) -> List<Flight>? {
+  usable = all.filter(each => (each.dawn is not none) == demand.at_night)
+  before = usable.filter(each => demand.first_day(day) <= day_of(each.minute) < day)
+  on_the_day = usable.filter(each => day_of(each.minute) == day)
+  tried = before.sorted_by(each => -each.minute) + on_the_day.sorted_by(each => each.minute)
+  (unmoved, chosen) = try at_first_with_room(lines, demand, just, wish, tried)
+
+  new_day = day_of(chosen.minute) - wish.spare
+  if wish.spare == 0 or new_day < demand.first_day(day) { return unmoved }
+  there = usable.filter(each => day_of(each.minute) == new_day and each.place == chosen.place)
+  last_first = there.sorted_by(each => -each.minute)
+  (moved, _) = at_first_with_room(lines, demand, just, wish, last_first) else return unmoved
+  moved
 }
 
 fn with_way(
@@ -239,7 +261,7 @@ fn table_lines(pilot: Pilot, wish: Wish) -> List<Text> {
 
 test "a plan has the model's lines, gaps and missing rows" (seed: u64) {
   var rng = random.new(seed)
-  (pilot, wish) = draw(edit rng)
+  (pilot, wish) = draw(edit rng, has_spare: each(false, true))
   lines = planned_lines(pilot, wish)
   gaps = gap_lines(pilot, wish, lines)
   var expected: List<Text> = ["Plan from {date_of(pilot.today)} through {date_of(wish.through)}"]
@@ -254,7 +276,7 @@ test "a plan has the model's lines, gaps and missing rows" (seed: u64) {
 
 test "a plan can be flown, and once it's logged her rules fail just in its gaps" (seed: u64) {
   var rng = random.new(seed)
-  (pilot, wish) = draw(edit rng)
+  (pilot, wish) = draw(edit rng, has_spare: each(false, true))
   (log, book) = pilot.load()
   plan = season.plan(log, book, wish.request(pilot))
   var flights = List<Flight>()
