@@ -11,7 +11,7 @@ import ./logbook { Logbook }
 import ./nights { CircuitMinutes }
 import ./report { Circuits }
 import ./rulebook { Condition, Privilege, Rulebook }
-import ./season
+import ./season { SpareDays }
 import ./sheets
 import ./trip
 
@@ -41,10 +41,14 @@ data PlanOptions {
   through: Date,  // stay current from today through this date
   privileges: List<KindAndConditions>,  // plan only what this needs, as in floats,passengers,night
   away: List<Dates>,  // plan no flying on these days, as in 2027-06-20..2027-07-04
+  spare: SpareDays = 0,  // date each line this many days early, in case of bad weather
 }
 
 PlanOptions is cli.Cli {
-  through as "--through DATE", privileges as "--for PRIVILEGE", away as "--away DATES"
+  through as "--through DATE",
+  privileges as "--for PRIVILEGE",
+  away as "--away DATES",
+  spare as "--spare DAYS"
 }
 
 Options is cli.Cli {
@@ -167,6 +171,7 @@ fn run(options: Options) -> Reply {
         now: circuits.now,
         privileges: wanted.privileges.map(each => each.privilege),
         away: wanted.away,
+        spare: wanted.spare,
       }
 
       plan = season.plan(log, book, request) catch e { fail BadInput { message: "{e}" } }

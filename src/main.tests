@@ -714,3 +714,147 @@ test "a plan's option that's missing or malformed is named" with scenarios {
     }
   })
 }
+
+fn write_water_landings() {
+  landings = on_kinds(`["floats"]`, need(5, "landing", "45 days"))
+  write_rules([
+    rule_text("Water landings", "insurer", `["floats"]`, `["passengers"]`, [[landings]]),
+  ])
+  write_logbook(["2027-05-14,,,floats,landing,5"])
+}
+
+test "spare days date each line earlier, and may mean more outings" with scenarios {
+  with_example(() => {
+    write_water_landings()
+    command = "me plan --today 2027-05-15 --through 2027-09-26"
+    expect run_command("{command} --spare 5") == CommandResult {
+      stdout: """
+        Plan from 2027-05-15 through 2027-09-26
+        2027-06-23: 5 x landing on floats
+        2027-08-02: 5 x landing on floats
+        2027-09-11: 5 x landing on floats
+        No gaps.
+
+        """,
+    }
+
+    expect run_command("{command} --spare 0") == CommandResult {
+      stdout: """
+        Plan from 2027-05-15 through 2027-09-26
+        2027-06-28: 5 x landing on floats
+        2027-08-12: 5 x landing on floats
+        No gaps.
+
+        """,
+    }
+
+    expect run_command(command) == run_command("{command} --spare 0")
+  })
+}
+
+test "thirty spare days may stay within a calendar month" with scenarios {
+  with_example(() => {
+    approaches = need(6, "approach", "6 calendar months")
+    write_rules([
+      rule_text("Approaches", "insurer", `["wheels"]`, `["instruments"]`, [[approaches]]),
+    ])
+    write_logbook(["2027-01-14,,,wheels,approach,6"])
+    expect run_command("me plan --today 2027-05-15 --through 2028-02-01 --spare 30")
+      == CommandResult {
+        stdout: """
+          Plan from 2027-05-15 through 2028-02-01
+          2027-07-01: 6 x approach on wheels
+          2028-01-01: 6 x approach on wheels
+          No gaps.
+
+          """,
+      }
+  })
+}
+
+test "a night line takes the last start on its earlier date" with scenarios {
+  with_example(() => {
+    keep_only_bettles()
+    command = "me plan --today 2027-05-15 --through 2027-08-31 --spare 3 "
+      + "--for wheels,passengers,night --at Bettles"
+    expect run_command(command) == CommandResult {
+      stdout: """
+        Plan from 2027-05-15 through 2027-08-31
+        2027-05-23 01:30 at Bettles: 3 x takeoff on wheels
+        2027-05-23 01:30 at Bettles: 3 x landing on wheels
+        2027-08-18 23:29 at Bettles: 3 x takeoff on wheels
+        2027-08-18 23:29 at Bettles: 3 x landing on wheels
+        No gaps.
+
+        """,
+    }
+  })
+}
+
+test "a line doesn't move to a date that's too old for its failing day" with scenarios {
+  with_example(() => {
+    on_floats = on_kinds(`["floats"]`, need(1, "landing", "9 days"))
+    write_rules([
+      rule_text("Ten days", "insurer", `["wheels"]`, "[]", [[need(1, "landing", "10 days")]]),
+      rule_text("Nine days", "insurer", `["floats"]`, "[]", [[on_floats]]),
+    ])
+    write_logbook(["2027-05-15,,,wheels,landing,1", "2027-05-15,,,floats,landing,1"])
+    expect run_command("me plan --today 2027-05-15 --through 2027-05-26 --spare 9")
+      == CommandResult {
+        stdout: """
+          Plan from 2027-05-15 through 2027-05-26
+          2027-05-16: 1 x landing on wheels
+          2027-05-24: 1 x landing on floats
+          No gaps.
+
+          """,
+      }
+  })
+}
+
+test "the last night of spring is still used, once the line that moved from it is too old"
+    with scenarios {
+  with_example(() => {
+    keep_only_bettles()
+    write_night_landings("45 days")
+    write_logbook(["2027-04-21,00:30,Bettles,wheels,landing,3"])
+    expect run_command("me plan --today 2027-05-15 --through 2027-07-12 --spare 3")
+      == CommandResult {
+        exit_code: 1,
+        stdout: """
+          Plan from 2027-05-15 through 2027-07-12
+          2027-05-23 01:30 at Bettles: 3 x landing on wheels
+          2027-05-26 01:47 at Bettles: 3 x landing on wheels
+          GAP from 2027-07-11 through 2027-07-12: Night landings (FAA)
+
+          """,
+      }
+  })
+}
+
+test "spare days put no line in the past or on a day away" with scenarios {
+  with_example(() => {
+    write_water_landings()
+    for (options, expected) in [
+      ("--today 2027-06-23", "2027-06-23"),
+      ("--today 2027-06-24", "2027-06-28"),
+      ("--today 2027-05-15 --away 2027-06-23..2027-06-23", "2027-06-28"),
+      ("--today 2027-05-15 --away 2027-06-24..2027-06-27", "2027-06-23"),
+      ("--today 2027-05-15 --away 2027-06-26..2027-06-30", "2027-06-20"),
+    ] {
+      reply = run_command("me plan --through 2027-07-10 --spare 5 {options}")
+      expect reply.exit_code == 0
+      expect reply.stdout.lines()[1..].join("\n") == "{expected}: 5 x landing on floats\nNo gaps."
+    }
+  })
+}
+
+test "spare days that aren't a whole number from 0 through 30 are refused" with scenarios {
+  with_example(() => {
+    for days in ["31", "-1", "1.5", "5d", "five", "99999999999999999999", "''", ""] {
+      reply = run_command("me plan --today 2027-05-15 --through 2027-09-26 --spare {days}")
+      expect reply.exit_code == 2 and reply.stdout == ""
+      expect reply.stderr.lines()[0].contains("--spare")
+    }
+  })
+}
