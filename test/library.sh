@@ -51,6 +51,9 @@ fn main() {
   summer = season.plan(log, book, request)
   if summer.lines.last() is some(line) { Console.print("last line: {line.date}") }
   Console.print("gaps: {summer.has_gaps()}")
+
+  cautious = season.plan(log, book, season.Request { ..request, spare: 3 })
+  if cautious.lines.last() is some(line) { Console.print("with spare days: {line.date}") }
 }
 END
 
@@ -62,4 +65,5 @@ last night: 2027-05-26 01:47
 first night: 2027-05-15 01:30
 last line: 2027-08-24
 gaps: false
+with spare days: 2027-08-18
 END

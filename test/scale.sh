@@ -46,3 +46,11 @@ code=0
 test "$code" = 1
 grep -q '^2027-03-28 22:00 at P0: 3 x landing on wheels' out
 grep -q '^GAP from 2028-03-28 through 2029-09-27: Landplane night landings' out
+
+# With the most spare days, water landings that last 45 days are flown about every 15.
+code=0
+"$PROGRAM" . plan --today 2027-01-01 --through 2029-09-27 --spare 30 > out || code=$?
+test "$code" = 1
+grep -q '^2027-02-26 22:00 at P0: 3 x landing on wheels' out
+grep -q '^2029-08-19: 5 x landing on floats' out
+grep -q '^GAP from 2028-03-28 through 2029-09-27: Landplane night landings' out
