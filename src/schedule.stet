@@ -2,7 +2,7 @@
 import time { Date, TimeOfDay }
 import ./calendar { Dates }
 import ./darkness { Darkness }
-import ./logbook { Entry, Logbook }
+import ./logbook { Entry, Logbook, worth }
 import ./nights { CircuitMinutes }
 import ./rulebook { Count, Need, Rule, Way }
 import ./starts { Availability, Start }
@@ -48,7 +48,8 @@ type Choices {
   spare: Size,
 }
   claim every start in @untimed { start.is_open(@free, @tables) }
-  claim every start in @at_night { start.is_open(@free, @tables) }
+  claim every start in @at_night { start is :night(_, _) and start.is_open(@free, @tables) }
+  claim starts.is_latest_first(@untimed) and starts.is_latest_first(@at_night)
 
 spec fn Choices.allow(self, line: Entry) -> Bool { @free.can_fly(line, @tables, @circuit) }
 
@@ -156,6 +157,11 @@ fn Draft.place(
   total: pure fn(Int) -> Count,
 ) -> Addition? {
   claim if result is some(addition) { choices.allow(addition.line) }
+
+  // Moved or not, all of the line counts toward its need on the failing day.
+  claim if result is some(addition) {
+    worth(addition.line, need, choices.tables, day, day) == addition.line.count
+  }
 
   aircraft = need.on.first_where(kind => choices.preferred.has(kind)) else need.on[0]
   candidates: [Start] = if need.at_night { choices.at_night } else { choices.untimed }

@@ -18,7 +18,7 @@ fn Start.begins(self) -> ClockTime {
   }
 }
 
-fn Start.date(self) -> Date { @begins().date() }
+pub fn Start.date(self) -> Date { @begins().date() }
 
 fn Start.place(self) -> Str {
   match self {
@@ -95,8 +95,14 @@ pub spec fn Start.is_open(self, free: Availability, tables: Darkness) -> Bool {
   }
 }
 
-// Latest first.
+pub spec fn is_latest_first(starts: [Start]) -> Bool {
+  every i in 0..starts.size {
+    every j in i..starts.size { starts[j].begins() <= starts[i].begins() }
+  }
+}
+
 pub fn untimed(free: Availability) -> List<Start> {
+  claim is_latest_first(result)
   claim every start in result { start is :untimed(date) and free.can_fly_on(date) }
 
   free.season.days().reversed().filter(day => free.has(day)).map(day => Start.untimed(day))
@@ -104,7 +110,8 @@ pub fn untimed(free: Availability) -> List<Start> {
 
 // Latest first, with tied places in their given order.
 pub fn at_night(free: Availability, tables: Darkness) -> List<Start> {
-  claim every start in result { start.is_open(free, tables) }
+  claim is_latest_first(result)
+  claim every start in result { start is :night(_, _) and start.is_open(free, tables) }
 
   now = clock.at(free.season.first, free.now)
   var found = List<Start>()
@@ -125,11 +132,14 @@ pub fn at_night(free: Availability, tables: Darkness) -> List<Start> {
 }
 
 // Of the starts that fit, the latest from `from` on that's before `day`, or else the earliest on
-// `day`. They have to be latest first, and a tie goes to the first.
+// `day`. A tie goes to the first.
 pub fn choose(starts: [Start], from: Date, day: Date, fits: pure fn(Start) -> Bool) -> Start? {
   require from <= day
+  proved require is_latest_first(starts)
 
-  claim if result is some(start) { starts.has(start) and fits(start) }
+  claim if result is some(start) {
+    starts.has(start) and fits(start) and from <= start.date() <= day
+  }
 
   on_day = first_before(starts, clock.end_of(day))
   before_day = first_before(starts, clock.start_of(day))
@@ -148,8 +158,22 @@ pub fn choose_with_spare(
   fits: pure fn(Start) -> Bool,
 ) -> Start? {
   require from <= day
+  proved require is_latest_first(starts)
 
-  claim if result is some(start) { starts.has(start) and fits(start) }
+  claim if result is some(start) {
+    starts.has(start) and fits(start) and from <= start.date() <= day
+  }
+
+  claim if spare == 0 { result == choose(starts, from, day, fits) }
+
+  // Spare days never lose a line, or send her to another place or date than she asked for.
+  claim match choose(starts, from, day, fits) {
+    none => result is none
+    some(unmoved) => result is some(start)
+      and (start == unmoved
+        or start.place() == unmoved.place()
+          and start.date().day_number() == unmoved.date().day_number() - spare)
+  }
 
   chosen = try choose(starts, from, day, fits)
   if spare == 0 { return chosen }  // It may not be the last start on its own date.
@@ -164,5 +188,10 @@ pub fn choose_with_spare(
 }
 
 fn first_before(starts: [Start], moment: ClockTime) -> Int {
+  proved require is_latest_first(starts)
+
+  claim 0 <= result <= starts.size
+  claim every at, start in starts { (at < result) == (start.begins() >= moment) }
+
   starts.partition_point(start => start.begins() >= moment)
 }
