@@ -858,3 +858,31 @@ test "spare days that aren't a whole number from 0 through 30 are refused" with 
     }
   })
 }
+
+test "on short nights, a line that moves may leave a gap, which is shown" with scenarios {
+  with_example(() => {
+    landings = need(2, "landing", "30 days", at_night: true)
+    write_rules([rule_text("Night landings", "FAA", `["wheels"]`, `["night"]`, [[landings]])])
+    write_logbook([
+      "2027-04-10,01:00,Nome,wheels,landing,1", "2027-05-05,01:00,Nome,wheels,landing,1",
+    ])
+
+    // Each night has room for one circuit. Once moved, the first line lapses with the logged one.
+    rows = ["04-10", "05-05", "05-10", "05-30"].map(
+      day => "Nome,2027-{day},2027-{day} 01:00,2027-{day} 01:11"
+    )
+    write_file("me/darkness.csv", "place,date,begins,ends\n{rows.join("\n")}")
+    command = "me plan --today 2027-05-05 --now 00:00 --through 2027-06-09"
+    expect run_command(command).exit_code == 0
+    expect run_command("{command} --spare 5") == CommandResult {
+      exit_code: 1,
+      stdout: """
+        Plan from 2027-05-05 through 2027-06-09
+        2027-05-05 01:00 at Nome: 1 x landing on wheels
+        GAP from 2027-06-05 through 2027-06-09: Night landings (FAA)
+        The first date missing from the table for Nome is 2027-05-04.
+
+        """,
+    }
+  })
+}
