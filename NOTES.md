@@ -7,6 +7,8 @@
   answer doesn't say which lines got no spare days.
 - **What if only the last start on the earlier date is too short?** By rule 9 the line can't take it, so
   it takes that place's last start on that date that has room.
+- **Should a line move even if that opens a gap later?** It does, since the gaps go by its new date. It
+  can happen when nights have room for just what's missing, and the gap is shown.
 
 ## Rules that must always hold
 1. My privilege holds through the last day that I'm shown and, without more flying, fails on the

@@ -42,6 +42,11 @@ A plan may run up to 1,000 days past today. A `GAP` line gives the days on which
 `--away 2027-06-20..2027-07-04` dates no flying on those days, ends included. Both may be repeated.
 Planned flying counts for the other commands only once it's in the logbook.
 
+Each line is on the last day that will do. To leave room for weather, add `--spare 5`, and each is
+dated five days earlier. It takes 0 through 30, and is 0 by default. Earlier flying lapses sooner, so
+spare days may mean more outings. A line stays where it was if the earlier date would be too old to
+count, has gone, is a day away, or has too little darkness at the line's place.
+
 Without `--today` it's the machine's date. Darkness is offered from `--now HH:MM` on, which is the
 time today on the files' clock. Without it, that's noon if `--today` is given, and otherwise the
 machine's local time. `--circuit MINUTES` says how long a night takeoff and landing takes (10 by
@@ -79,6 +84,8 @@ follows. A logbook or darkness file may be blank, or have only its header.
 - On a planned line's date, its rule may be met only once the line is flown.
 - A window has room for each planned line by itself, not for all the lines that start in it.
 - A plan doesn't consider travel between places.
+- A plan doesn't mark the lines that got no spare days.
+- Where nights have room for only part of a line, spare days can open a gap. Try it without them too.
 
 ## The library
 
@@ -94,7 +101,7 @@ test/library.sh has a small program that uses all of these:
 | `trip.review(log, book, legs, today)` | whether each leg is covered |
 | `practice.to_keep(log, rule, today, through)` | the tasks that meet a rule |
 | `nights.outlook(log.darkness, place, today, task, minutes, time_today)` | the nights that have room for a task, from that `TimeOfDay` on (noon if it's left out) |
-| `season.plan(log, book, season.Request { today, through, places, circuit })` | a season's lines, gaps and missing rows. A request may also have `now`, `privileges` and `away`, and `log.darkness.places()` gives every place |
+| `season.plan(log, book, season.Request { today, through, places, circuit })` | a season's lines, gaps and missing rows. A request may also have `now`, `privileges`, `away` and `spare`, and `log.darkness.places()` gives every place |
 
 ## What's proved
 
@@ -140,6 +147,9 @@ For any logbook, rules and tables, once they've been read:
 - Each line is dated from today through the plan's last day, and never when she's away. One that has
   a time starts no sooner than now, at a place that was searched, and it's dark there through the
   landing of its last circuit.
+- As each line is chosen, it counts in full toward its need on the failing day, whether or not spare
+  days moved it. It has either the start that was chosen for it, or one at the same place just that
+  many days earlier. With no spare days, it never moves.
 
 Nothing proves that there's time or darkness in which to fly the practice.
 
@@ -155,6 +165,8 @@ stop at the library's answers. Those about flying the practice or a plan are in 
 - The warning of a lapse in a trip's practice.
 - Which lines a plan chooses, their order, and the missing rows that it names. A plan with no flying
   and true gaps would meet the claims.
+- That a line does move for spare days when it can, takes the last start on its new date, and keeps
+  its count.
 - The notes about a leg that lacks a darkness table, and entries that weren't counted.
 
 Standings, trips and each line of the three reports are compared with a slow model on random pilots,
@@ -162,10 +174,11 @@ in src/model.tests and src/report.tests. Their times cluster at dusk, dawn and m
 tables have gaps, and their trips have up to four legs. They also fly the practice that they're
 given. Files with stray quotes or missing columns are drawn in src/sheets.tests. test/scale.sh runs
 each command on 200,000 entries, with a plan for 1,000 days. Plans are compared with a slow model of
-their own, and flown, in src/season_model.tests.
+their own, with and without spare days, and flown, in src/season_model.tests.
 
 ## What's checked at run time
 
 `practice.to_keep` panics if `through` is before today, and `practice.before` if its deadline is after
-its target date. The command refuses such a `--through` first. Indexes and arithmetic that aren't
-proved safe are checked as they run.
+its target date. The command refuses such a `--through` first. It's the same for a `season.Request`
+whose `spare` isn't 0 through 30. Indexes and arithmetic that aren't proved safe are checked as they
+run.
