@@ -105,53 +105,81 @@ test/library.sh has a small program that uses all of these:
 
 ## What's proved
 
-For any logbook, rules and tables, once they've been read:
+These hold for any logbook, rules, tables and trip, once they've been read. That every row of a file is
+read isn't proved, and REVIEWS.md has a case where ditto marks (") hide one.
+
+**Privileges**
 
 - A privilege holds from today through its reported last day and, without more flying, on no day
   after. One that has lapsed held on the day that's reported and never since. Asking about an
   aircraft kind is refused just when no rule governs it.
 - An entry counts toward a need only if it's dated today or earlier, is recent enough, and is in an
   aircraft kind that the need allows. It counts as night only inside a window of its own place.
-- A trip that isn't refused is covered if, and only if, each rule that applies to a leg is met on
-  each date of that leg, and the verdict names just the rules that aren't. A night rule applies
-  unless the tables show that it's never night at either end during the leg.
+
+**Practice.** A rule's practice has a choice for each way to meet the rule on a target date. A choice
+has a task for each need that will be short then.
+
+- A task asks for just what will be missing on the target, on dates that will still count then.
+- Flying all the tasks of any one choice on their dates, in any number of entries, meets the rule on
+  the target.
+
+For the `practice` command:
+
+- Without `--through`, the target is the first day from today on that the rule isn't met.
+- A task is due by the last day that it can wait: the last on which the logbook alone meets either the
+  rule or the task's need. If the rule isn't current, it's due by the target. It has at least a whole day.
+- If flying that early would be too old on the target, the task is due by the target instead. Just the
+  choices with such a task warn of a lapse, and name the last day through which all those tasks can wait.
+- If the rule is met today and a choice has no such warning, flying it keeps the rule met on each day
+  through the target.
+
+**Trips**
+
 - A trip is refused just when it has no legs, or a leg departs before today or before a time logged
   today, or no rule governs a leg's aircraft.
-- Practice asks for just what will be missing on its target date, on dates that will still count
-  then.
-- For the `practice` command, the default target is the first day from today on that the rule isn't
-  met. Each task has at least a whole day. It's due by its own day: the last on which the logbook
-  alone meets either the rule or the task's need. It's due by the target if the rule isn't current, or
-  if what's flown by its own day would be too old. Just the choices with that last kind of task warn
-  of a lapse, and they name the earliest own day among those tasks.
-- Flying all the tasks of any one choice on their dates, in any number of entries, meets the rule on
-  the target. If the rule is met today and there's no warning of a lapse, it's met on each day in
-  between too.
+- Any other trip is covered if, and only if, each rule that applies to a leg is met on each date of
+  that leg. The verdict names just the rules that aren't. A night rule applies unless the tables show
+  that it's never night at either end during the leg.
 - A trip has practice for just the rules that it fails. It's due as the first leg that fails the rule
   departs, and lasts until the last such leg arrives. Once a choice for each rule is flown, each leg
   is covered on the day that it departs.
+
+**Nights for a task**
+
 - If she takes off as an offered night begins, each of the task's circuits is at night and within
-  the task's dates, down to the last landing. The nights are in order, none is repeated, none
-  begins before the time that's given as now, and none that the table has from then on is left out.
-- The nights picked to be shown are the last three. The date that each counts through is the last on
-  which its first minute still counts, and so holds for all of it.
+  the task's dates, down to the last landing.
+- The nights are in order, none is repeated, and none begins before the time that's given as now. None
+  that the table has from then on, with room for the task, is left out.
+- The last three are picked to be shown. Whatever she flies in one counts through the date that's given
+  with it, which is the last on which its first minute counts.
 - The night on which darkness returns is the table's first after the task's dates with room for the
-  whole need. A gap is flagged just when the table lacks a row that could fall in the task's dates
-  or before that night, from today's row on, or from yesterday's if it's before noon. Where that time
-  is empty, a missing row beside it may still be flagged, unless it's yesterday's.
+  whole need.
+- A missing row is flagged just when it could fall in the task's dates or before darkness returns.
+  That's from today's row on, or from yesterday's before noon. If either stretch has no time in it, a
+  missing row beside it may be flagged too.
+
+**Plans**
+
 - A plan is refused just when it ends before today or over 1,000 days ahead, or no rule governs a
   kind that's asked for. It's for just the rules that the privileges need, or all if none is given.
 - Once a plan's lines are logged, each chosen rule is met on each day of the plan outside its gaps.
-  It's met on none inside them, unless the logbook already had entries dated after today. A rule's
-  gaps are within the plan and in order, and no two could be joined.
-- Each line is dated from today through the plan's last day, and never when she's away. One that has
-  a time starts no sooner than now, at a place that was searched, and it's dark there through the
-  landing of its last circuit.
-- As each line is chosen, it counts in full toward its need on the failing day, whether or not spare
-  days moved it. It has either the start that was chosen for it, or one at the same place just that
-  many days earlier. With no spare days, it never moves.
+  It's met on none inside them, unless the logbook already had entries dated after today. A line
+  counts for the whole of its date, even if it starts at 23:59.
+- A rule's gaps are within the plan and in order, and no two could be joined.
+- Each line is dated from today through the plan's last day. If it has a time, it's dark at its place
+  from then through the landing of its last circuit.
 
-Nothing proves that there's time or darkness in which to fly the practice.
+Those hold with any spare days. The next two are proved only of the steps that choose the lines. That
+those steps are given her `--away`, `--now`, `--at` and `--spare`, and that each line they choose ends up
+in the plan, is only tested.
+
+- No line is dated on a day when she's away. One that has a time starts no sooner than now, at a place
+  that was searched.
+- A line counts in full on the failing day that it's chosen for, whether or not spare days move it. It
+  moves by just that many days, at the same place, or not at all. With no spare days, it never moves.
+
+Nothing proves that there's time or darkness in which to fly the practice, or all of a plan's lines
+together.
 
 The proofs take dates and times of day from Stet's `time`, and cover turning them into minutes. They
 stop at the library's answers. Those about flying the practice or a plan are in src/proved.stet.
