@@ -1,5 +1,85 @@
 # Reviews
 
+## 2027-01-08, at a0d3fda
+
+A second review of the same code, which looked at `practice`, a trip's practice and the library. One more
+bug was found. The ditto bug below is still open. The examples use the files in example/, unless they
+say otherwise.
+
+### Bug: `practice` skips tonight's darkness, and says that the next is after the summer
+
+Put the example's rules.json in a folder called camp, with this logbook.csv. Her night landings last
+through 25 May.
+
+    date,time,place,aircraft,activity,count
+    2027-02-24,22:00,Camp,wheels,takeoff,3
+    2027-02-24,22:30,Camp,wheels,landing,3
+
+Its darkness.csv has these rows, and one like `Camp,2027-05-26,,` for each date from 26 May through
+17 July. The last night before the summer has 50 minutes, half on each side of midnight.
+
+    place,date,begins,ends
+    Camp,2027-02-24,2027-02-24 19:00,2027-02-25 05:00
+    Camp,2027-05-25,2027-05-25 23:35,2027-05-26 00:25
+    Camp,2027-07-18,2027-07-18 23:35,2027-07-19 00:25
+
+Then run `currency camp practice --today 2027-05-25`, and read "Landplane night landings".
+
+- **Right answer:** name tonight's window, at least as the next with room for 3. Three circuits need
+  31 minutes, and flying them from 23:35 keeps the rule met through 23 August. SPEC.md promises "the last
+  dates with enough darkness", and `plan --through 2027-07-18 --for wheels,passengers,night` does send
+  her out then, with no gaps.
+- **What it did:** said "Camp has no night with enough darkness in that time. The next with room for 3 is
+  2027-07-18 23:35 to 2027-07-19 00:25", with no warning. If she believes it, she's lapsed for 53 days.
+
+The first sentence is true, since the task ends at midnight, but the second isn't: July's window is no
+longer than tonight's. README.md's proved "first after the task's dates" allows this answer. A rule that
+isn't current gets it too, as "Seaplane night landings" does in the same report.
+
+It takes a window that's too short on each side of midnight, but long enough as a whole. The example's
+short nights are near 02:00, so there it takes a very long circuit: `practice --today 2027-08-04 --at
+Fairbanks --circuit 82` skips that evening's 254 minutes.
+
+### For the owner to decide
+
+These aren't counted as bugs, and aren't in the earlier list. Each could hurt a pilot.
+
+- **The least practice can spend the last night and gain one day.** Log just one night takeoff and landing
+  at Bettles at 23:30 on each of 4, 5 and 6 April. On 15 May, `practice --at Bettles` asks for one more of
+  each, and offers 27 May, "which counts through 2027-08-25". Once that's flown she's current only through
+  4 July, and there's no night until 18 July. The date is that landing's, and not the rule's.
+- **A task is never spread over two nights.** With `--today 2027-05-24 --at Bettles --circuit 15`,
+  `practice` finds no night for three landings, and `plan` has a gap from 4 through 18 July. Two on 25 May
+  and one on 26 May would do.
+- **Only `calendar` says that an entry wasn't counted as night.** Spell the place of the 4 April landings
+  `bettles`, and `practice` says NEVER HELD with no hint why.
+- **A darkness row that isn't filled in yet means daylight.** Empty the times in both rows for 5 August,
+  between nights of over three hours, and on 15 May the example's trip is "covered", with exit 0.
+- **Day flying ignores `--now`.** `plan --today 2027-06-29 --now 23:59 --through 2027-07-15 --for
+  floats,passengers` gives five water landings today, and "No gaps". At 18:00, `trip` accepts a leg that
+  left at 09:00, and asks for practice before it. Landings logged today with no time then cover it.
+- **A plan knows nothing of ice.** A year's plan for `floats,passengers` has water landings on 25 December
+  and 8 February, and `--away` can't be given for one aircraft kind.
+- **In the library, `Standing.covers` says yes to any past day** if she's current now. From 15 May, floats
+  with passengers "covers" 1 March, when they had lapsed. Its comment rules out past days, but nothing
+  checks that.
+
+### What else was tried
+
+- The whole text and exit codes of `practice` and `trip` matched a model written for this review, on 3,000
+  random pilots. They had windows at midnight and up to 24 hours long, missing rows, several ways to meet
+  a rule, periods of 0 days or months, a leap day, and up to five legs in any order. The model cuts windows
+  at a task's deadline as the program does, so it shares the bug above.
+- The library, from a project of its own. Plans with repeated, misspelled, 300 tied and no places, or with
+  every day away, were logged and checked day by day. A need of 200,000 was met by that many entries at one
+  minute, and not by one fewer. All of that took 0.1 s.
+- Nulls and wrong types in the rules, odd counts and times, blank columns, misplaced options, and the
+  machine's own time for `--now`. Each was read rightly or refused. A repeated `--today` or `--spare` takes
+  its last value. The example's trip, cut at each byte, is covered only if it ends just after the first leg.
+- Many rules and places: 30 aircraft kinds, 150 rules, 300 places with five years of rows, and 100,000
+  entries. `calendar`, `practice`, a trip of 1,000 legs and a summer's plan each took under 2 s. A plan of
+  993 days took 32 s.
+
 ## 2027-01-08, at 14d2100
 
 One bug was found. The examples use the files in example/, unless they say otherwise.
