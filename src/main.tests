@@ -305,6 +305,35 @@ test "ditto marks in a trip's remarks can't hide a leg that isn't covered" with 
   })
 }
 
+fn runs_on(file: Str, line: Int) -> CommandResult {
+  refusal("{file}: a quoted cell runs past the end of its line, on line {line}")
+}
+
+test "ditto marks in several columns can't hide a leg either" with scenarios {
+  with_example(() => {
+    write_file(
+      "trip.csv",
+      "aircraft,from,departs,to,arrives,passengers,instruments,client,tail,remarks\n"
+        + "wheels,Fairbanks,2027-08-05 09:00,Bettles,2027-08-05 10:30,yes,no,Smith,N123,fishing\n"
+        + "wheels,Bettles,2027-08-05 14:00,Bettles,2027-08-05 15:30,yes,no,\",\",\"\n"
+        + "wheels,Bettles,2027-08-05 22:30,Fairbanks,2027-08-06 00:10,yes,no,Jones,\",home\n",
+    )
+    expect run_command("me trip trip.csv --today 2027-05-15") == runs_on("trip.csv", 3)
+  })
+}
+
+test "even an honest remark of two lines is refused" with scenarios {
+  with_example(() => {
+    write_file(
+      "me/logbook.csv",
+      "date,time,place,aircraft,activity,count,remarks\n"
+        + "2027-05-13,,Fairbanks,floats,landing,2,\"moose, on the bank\"\n"
+        + "2027-05-14,,Fairbanks,floats,landing,3,\"ice is out\nat last\"\n",
+    )
+    expect run_command("me calendar --today 2027-05-15") == runs_on("me/logbook.csv", 3)
+  })
+}
+
 test "a trip that's empty, or that no rule governs, is refused" with scenarios {
   with_example(() => {
     write_trip("")
