@@ -107,17 +107,25 @@ fn Sheet.read_places(self, text: Str) -> List<Text> {
 
 const places: List<Text> = ["Bettles", "Nome", "Kotzebue", "Galena"]
 
-// A row for each of `places`. Each line has one of `remarks` in the same column, even the header.
-fn Sheet.draw(self, edit rng: Rng, remarks: [Text]) -> Text {
-  column = rng.below(@columns().count(",") + 2)
-  var text = Text()
-  for line in [@columns()] + places.map(place => @row(place)) {
-    var cells = line.split(',').map(cell => copy cell)
-    cells.insert(column, pick(edit rng, remarks))
-    text.add("{cells.join(",")}\n")
+// The header and a row for each of `places`. Each has `remarks` in the same one to three columns.
+// A # in a remark becomes its column's number, since two headings can't be the same.
+fn Sheet.draw(self, edit rng: Rng, remarks: [Text]) -> List<Text> {
+  var rows = ([@columns()] + places.map(place => @row(place))).map(
+    row => row.split(',').map(cell => copy cell)
+  )
+  for number in 0..=rng.below(3) {
+    column = if rng.below(2) == 0 { rows[0].size } else { rng.below(rows[0].size) }
+    for edit cells in rows {
+      cells.insert(column, pick(edit rng, remarks).replace("#", "{number}"))
+    }
   }
 
-  text
+  rows.map(cells => cells.join(","))
+}
+
+fn file_of(edit rng: Rng, rows: [Text]) -> Text {
+  ending: Text = if rng.below(2) == 0 { "\n" } else { "\r\n" }
+  if rng.below(2) == 0 { rows.join(ending) } else { rows.join(ending) + ending }
 }
 
 test "whatever quotes she types in her remarks, every row is read or the file is refused" (
@@ -125,24 +133,46 @@ test "whatever quotes she types in her remarks, every row is read or the file is
   seed: u64,
 ) {
   var rng = random.new(seed)
-  text = sheet.draw(edit rng, ["", "mail", "mail", `"`, `"`, `""`, `"big moose`, `snow 6"`])
-  found = sheet.read_places(text) catch _ { return }
-  expect found == places
+  remarks: List<Text> = ["", "mail #", "fuel #", `"`, `"`, `""`, `"big moose`, `snow 6"`]
+
+  // Most of these files are refused, so it takes many to find one that could lose a row.
+  for _ in 0..100 {
+    rows = sheet.draw(edit rng, remarks.first_items(4 + rng.below(5)))
+    found = sheet.read_places(file_of(edit rng, rows)) catch _ { continue }
+    expect found == places
+  }
 }
 
-test "remarks that a spreadsheet has quoted are accepted, even over several lines" (
+const runs_on: Str = "a quoted cell runs past the end of its line"
+
+test "remarks that a spreadsheet has quoted are accepted, unless one has several lines" (
   sheet: Sheet,
   seed: u64,
 ) {
   var rng = random.new(seed)
+  gap = each(" ", "\n", "\r\n", "\r")
   remarks: List<Text> = [
     `"`,
-    "oil change\n2027-06-01, or sooner",
-    "Al, Bo, Cy, Di, Ed,\nfuel, oil, mail, dogs, sled",
+    "",
+    "oil change{gap}2027-06-01, or sooner",
+    "Al, Bo, Cy, Di, Ed,{gap}fuel, oil, mail, dogs, sled",
     "Al, Bo, Cy, Di, Ed, Flo, Gus, Hal, 2027-06-01",
   ]
-  text = sheet.draw(edit rng, remarks.map(remark => "\"{remark.replace(`"`, `""`)}\""))
-  expect sheet.read_places(text) == places
+  rows = sheet.draw(edit rng, remarks.map(remark => "\"{remark.replace(`"`, `""`)}#\""))
+  text = file_of(edit rng, rows)
+  if rows.find_where(row => row.has('\n') or row.has('\r')) is some(at) {
+    expect sheet.error(text) == "{runs_on}, on line {at + 1}"
+  } else {
+    expect sheet.read_places(text) == places
+  }
+}
+
+test "a quote that's left open is reported on its own line, whatever follows" (sheet: Sheet) {
+  rows = [sheet.columns()] + places.map(place => sheet.row(place))
+  at = each(0..3)
+  rest = each("", "\n", "\n\"", "\n\n\",,", "\nmail\n\"big moose", "\n\",snow 6\"")
+  text = rows[..at].map(row => "{row}\n").join("") + "\"{rest}"
+  expect sheet.error(text) == "{runs_on}, on line {at + 1}"
 }
 
 fn Sheet.error(self, text: Str) -> Text {
