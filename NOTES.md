@@ -27,6 +27,7 @@
    when I'm away.
 10. Planned flying is never experience in `calendar`, `practice` or `trip`.
 11. A line that's moved for spare days still counts on the failing day that it was chosen for.
+12. Every line after a CSV file's header that isn't blank is read as its own row, or the file is refused.
 
 ## Other rules
 - The flight's day isn't one of the 90, so a landing on 1 January counts through 1 April (31 March in
@@ -39,8 +40,8 @@
 - A night window includes the minute at which it begins, and not the one at which it ends.
 - A darkness row is refused if it's repeated, ends before it begins, lasts over 24 hours, or doesn't
   fall on its date or the next.
-- A CSV file is refused if a quoted cell runs over several lines and has a date and a whole row's
-  commas, since that's how stray quotes, such as ditto marks, hide a row.
+- A CSV file is refused, with the row's first line, if a quoted cell runs past its line's end. A lone
+  carriage return inside quotes counts as a line's end, since it could hide a row too.
 - A file in the folder is refused if it's a link that leads out of the folder.
 - Places match by their exact spelling. An entry at a place or on a date with no table isn't night.
 - A night entry also counts toward a need that doesn't ask for night.

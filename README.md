@@ -78,6 +78,8 @@ follows. A logbook or darkness file may be blank, or have only its header.
 - A night has room for each task by itself, not for all of them. So two tasks that can't share
   circuits, such as landings on wheels and on skis, may need two nights.
 - An entry's time stands for its whole count, so don't put day and night flying in one row.
+- Each row of a CSV file must be on one line, the header too. So even an honest remark of several lines
+  is refused, since it can't be told from ditto marks (") that hide a row.
 - Rules can't say that only a check mends a long lapse.
 - A window across a clock change is measured as written, so it may be an hour out.
 - If your files aren't on the machine's clock, you must give `--today` and `--now`.
@@ -106,7 +108,7 @@ test/library.sh has a small program that uses all of these:
 ## What's proved
 
 These hold for any logbook, rules, tables and trip, once they've been read. That every row of a file is
-read isn't proved, and REVIEWS.md has a case where ditto marks (") hide one.
+read is only tested.
 
 **Privileges**
 

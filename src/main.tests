@@ -300,8 +300,7 @@ test "ditto marks in a trip's remarks can't hide a leg that isn't covered" with 
         + "wheels,Fairbanks,2027-08-05 14:00,Bettles,2027-08-05 15:30,yes,no,\"\n"
         + "wheels,Bettles,2027-08-05 22:30,Fairbanks,2027-08-06 00:10,yes,no,\"\n",
     )
-    expect run_command("me trip trip.csv --today 2027-05-15")
-      == refusal("trip.csv: a quote isn't closed, and hides the row after it, on line 3")
+    expect run_command("me trip trip.csv --today 2027-05-15") == runs_on("trip.csv", 3)
   })
 }
 

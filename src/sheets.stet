@@ -3,6 +3,7 @@
 pub module
 
 import csv
+import system
 import time { Date }
 import ./clock { ClockTime }
 import ./darkness { Darkness, Night, Window }
@@ -19,57 +20,63 @@ pub BadRow is Shown {
 
 // Passes each row to `handle`, and adds the line's number to its failure.
 fn each_row<Row: csv.Csv + Owned, E: Shown>(text: Str, handle: fn(Row) fails E) {
-  // This comes first, since `named_reader` would refuse a row in the header's place for any two
-  // cells that are the same, and not say what's missing.
-  (header, line) = first_filled_row(text) else return
-  check_quotes(header, line)
-  check_columns(header, csv.column_names<Row>(), line)
+  lines = text.lines()
 
-  var reader = csv.named_reader(text, ',')
-  reader.rename_columns(column_name)
-  while reader.next() {
-    check_quotes(reader.row, reader.line)
-    if is_blank_row(reader.row) { continue }
+  // This comes first, since a named reader would refuse a row in the header's place for any two
+  // cells that are the same, and not say what's missing.
+  (header, header_line) = first_filled_row(lines) else return
+  names = header.map(heading => heading.trim().lower_ascii())
+  check_columns(names, csv.column_names<Row>(), header_line)
+
+  var reader = csv.named_line_reader_with(csv.Options { max_row_bytes: system.no_limit })
+  for line in lines[..header_line - 1] { _ = read_row(edit reader, line) }
+  _ = read_row(edit reader, line_of(names))
+  for line in lines[header_line..] {
+    if not read_row(edit reader, line) { continue }
     row = reader.decode<Row>(csv.RecordOptions { trim_cells: true })
     handle(row) catch e { fail BadRow { line: reader.line, message: "{e}" } }
   }
 }
 
 // The first row that isn't blank, and its line. A blank file has none.
-fn first_filled_row(text: Str) -> (List<Text>, Int)? {
-  var reader = csv.reader(text, ',')
-  while reader.next() {
-    if not is_blank_row(reader.row) { return (reader.row, reader.line) }
+fn first_filled_row(lines: [Str]) -> (List<Text>, Int)? {
+  var reader = csv.line_reader_with(csv.Options { max_row_bytes: system.no_limit })
+  for line in lines {
+    if read_row(edit reader, line) { return (reader.row, reader.line) }
   }
 
   none
 }
 
+// Reads one line, and returns whether that gave a row that isn't blank. A row can't go on to the
+// next line, since two stray quotes, such as ditto marks, make one cell of all that's between them.
+fn read_row(edit reader: csv.LineReader, line: Str) -> Bool {
+  outcome = reader.add_line(line)
+  if outcome is :invalid(kind) { fail csv.ParseError { line: reader.line, kind } }
+
+  // Some programs end a line with just a CR, which the reader allows only inside quotes.
+  if reader.is_mid_row() or line.has('\r') {
+    fail BadRow { line: reader.line, message: "a quoted cell runs past the end of its line" }
+  }
+
+  outcome is :row and not is_blank_row(reader.row)
+}
+
 // A spreadsheet writes an empty row as commas.
 fn is_blank_row(cells: [Text]) -> Bool { cells.all(cell => cell.is_blank()) }
 
-fn column_name(heading: Str) -> Text { heading.trim().lower_ascii() }
+fn line_of(cells: [Text]) -> Text {
+  var line = Text()
+  csv.add_exact_row(edit line, cells, ',', line_ending: :lf)
+  line
+}
 
-fn check_columns(header: [Text], columns: [Text], line: Int) {
+fn check_columns(names: [Text], columns: [Text], line: Int) {
   for column in columns {
-    if not header.any(heading => column_name(heading) == column) {
+    if not names.has(column) {
       fail BadRow { line, message: "{column}: there's no column with this name in the header" }
     }
   }
-}
-
-// Two stray quotes, such as ditto marks, make one cell of all that's between them. A remark may
-// fairly run over several lines, so it's refused only if it has a row's commas and a date as well.
-fn check_quotes(cells: [Text], line: Int) {
-  for cell in cells {
-    if cell.has('\n') and cell.count(",") >= cells.size - 1 and has_a_date(cell) {
-      fail BadRow { line, message: "a quote isn't closed, and hides the row after it" }
-    }
-  }
-}
-
-fn has_a_date(text: Str) -> Bool {
-  text.replace(",", " ").words().any(word => Date.parse(word) is not none)
 }
 
 // The columns are date, time, place, aircraft, activity and count.
