@@ -510,6 +510,25 @@ test "a trip with no header is told of a column, though its cells repeat" with s
   })
 }
 
+test "blank rows above a header are skipped" with scenarios {
+  with_example(() => {
+    write_water_landings()
+    write_file(
+      "me/logbook.csv",
+      ",,,,,\ndate,time,place,aircraft,activity,count\n2027-05-14,,Fairbanks,floats,landing,5\n",
+    )
+    write_file("me/darkness.csv", ",,,\n\n,,,\nplace,date,begins,ends\n")
+    expect run_command("me practice --today 2027-05-15") == CommandResult {
+      stdout: """
+        Water landings (insurer): current through 2027-06-28
+          To meet it on 2027-06-29:
+            5 x landing on floats: from 2027-05-15 through 2027-06-28
+
+        """,
+    }
+  })
+}
+
 test "a file that's missing or wrong is named" with scenarios {
   with_example(() => {
     expect run_command("you calendar") == refusal("you/rules.json: no such file or folder")
