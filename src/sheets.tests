@@ -203,3 +203,29 @@ test "a blank file has no rows, but a blank first line doesn't excuse a header" 
   expect sheet.read_places(blank).is_empty()
   expect sheet.error(blank + sheet.row("Bettles")).contains("there's no column with this name")
 }
+
+test "blank rows above the header change nothing but the line that an error names" (
+  sheet: Sheet,
+  seed: u64,
+) {
+  var rng = random.new(seed)
+  blanks: List<Text> = ["", "", " ", "\t", `""`]
+  above = List.filled_by(
+    rng.below(5),
+    _ => List.filled_by(1 + rng.below(12), _ => pick(edit rng, blanks)).join(","),
+  )
+  mark = each("", "\u{feff}")
+  rows = sheet.draw(edit rng, ["mail #"])
+  expect sheet.read_places(mark + file_of(edit rng, above + rows)) == places
+
+  // Each slip is found at a different stage of reading, in the header or in a row.
+  at = rng.below(rows.size)
+  slips: List<Text> = ["{rows[at]},\"", "{rows[at]},mail 0", rows[at].replace(",", "x,")]
+  for slip in slips {
+    damaged = rows[..at] + [slip] + rows[at + 1..]
+    error = sheet.error(file_of(edit rng, damaged))
+    expect error.contains("on line {at + 1}")
+    expect sheet.error(mark + file_of(edit rng, above + damaged))
+      == error.replace("on line {at + 1}", "on line {above.size + at + 1}")
+  }
+}
