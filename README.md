@@ -71,7 +71,8 @@ The folder holds the first three. All of their times have to be on the same cloc
   The last two are `yes` or `no`.
 
 Each CSV file begins with a header, and is refused if that lacks one of its columns, even if no row
-follows. A logbook or darkness file may be blank, or have only its header.
+follows. Blank rows above the header are skipped, however many commas they have, and errors give the
+file's own line numbers. A logbook or darkness file may be blank, or have only its header.
 
 ## Limits
 

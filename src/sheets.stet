@@ -28,8 +28,9 @@ fn each_row<Row: csv.Csv + Owned, E: Shown>(text: Str, handle: fn(Row) fails E) 
   names = header.map(heading => heading.trim().lower_ascii())
   check_columns(names, csv.column_names<Row>(), header_line)
 
+  // The reader would take bare commas for the header. It counts an empty line, but passes over it.
   var reader = csv.named_line_reader_with(csv.Options { max_row_bytes: system.no_limit })
-  for line in lines[..header_line - 1] { _ = read_row(edit reader, line) }
+  for _ in 1..header_line { _ = read_row(edit reader, "") }
   _ = read_row(edit reader, line_of(names))
   for line in lines[header_line..] {
     if not read_row(edit reader, line) { continue }
