@@ -933,3 +933,76 @@ test "on short nights, a line that moves may leave a gap, which is shown" with s
     }
   })
 }
+
+fn write_night_circuits() {
+  needs = ["takeoff", "landing"].map(activity => need(3, activity, "90 days", at_night: true))
+  write_rules([
+    rule_text("Night landings", "FAA", `["wheels"]`, `["passengers", "night"]`, [needs]),
+  ])
+}
+
+// `when_and_where` is a row's date, time and place.
+fn circuit_rows(when_and_where: Str, count: Int) -> List<Text> {
+  ["takeoff", "landing"].map(activity => "{when_and_where},wheels,{activity},{count}")
+}
+
+// The nights on either side of the summer have 25 minutes on each side of midnight.
+fn write_camp() {
+  rows: List<Text> = [
+    "Camp,2027-02-24,2027-02-24 19:00,2027-02-25 05:00",
+    "Camp,2027-05-25,2027-05-25 23:35,2027-05-26 00:25",
+    "Camp,2027-07-18,2027-07-18 23:35,2027-07-19 00:25",
+  ]
+  light = samples.dates("2027-05-26", "2027-07-17").days().map(day => "Camp,{day},,")
+  write_file("me/darkness.csv", "place,date,begins,ends\n{(rows + light).join("\n")}")
+}
+
+test "the next night may span the midnight at which a task is due" with scenarios {
+  with_example(() => {
+    write_night_circuits()
+    write_camp()
+    write_logbook(circuit_rows("2027-02-24,22:00,Camp", 3))
+    expect run_command("me practice --today 2027-05-25") == CommandResult {
+      stdout: """
+        Night landings (FAA): current through 2027-05-25
+          To meet it on 2027-05-26:
+            3 x takeoff at night on wheels: on 2027-05-25
+            3 x landing at night on wheels: on 2027-05-25
+              Camp has no night with enough darkness in that time.
+                The next with room for 3 is 2027-05-25 23:35 to 2027-05-26 00:25.
+
+        """,
+    }
+  })
+}
+
+test "the next night may be what's left of this one" with scenarios {
+  with_example(() => {
+    write_night_circuits()
+    write_camp()
+    write_logbook([])
+    expect run_command("me practice --today 2027-05-25 --now 23:50 --circuit 5") == CommandResult {
+      stdout: """
+        Night landings (FAA): NEVER HELD
+          To meet it on 2027-05-25:
+            3 x takeoff at night on wheels: on 2027-05-25
+            3 x landing at night on wheels: on 2027-05-25
+              Camp has no night with enough darkness in that time.
+                The next with room for 3 is 2027-05-25 23:50 to 2027-05-26 00:25.
+
+        """,
+    }
+  })
+}
+
+test "the next night may span a trip's departure" with scenarios {
+  with_example(() => {
+    write_night_circuits()
+    write_camp()
+    write_logbook([])
+    write_trip("wheels,Camp,2027-05-25 23:55,Camp,2027-05-25 23:59,yes,no")
+    reply = run_command("me trip trip.csv --today 2027-05-25")
+    expect reply.exit_code == 1
+    expect reply.stdout.ends_with(" room for 3 is 2027-05-25 23:35 to 2027-05-26 00:25.\n")
+  })
+}
