@@ -34,8 +34,15 @@ pub fn outlook(
   spec now = clock.at(today, time_today)
 
   claim are_the_chances(result.chances, tables, place, now, task.span(), task.missing * circuit)
-  claim is_first_chance(result.next, tables, place, now, afterward(task), task.need.count * circuit)
-  claim if result.next is some(next) { next.begins >= task.deadline }
+  claim is_first_chance(
+    result.next,
+    tables,
+    place,
+    now,
+    time_for_next(task, result),
+    task.need.count * circuit,
+  )
+  claim if result.next is some(next) { result.chances.is_empty() or next.begins >= task.deadline }
 
   // If she takes off as a chance begins, even her last landing is at night and in time.
   claim every chance in result.chances {
@@ -43,7 +50,7 @@ pub fn outlook(
   }
 
   claim if result.next is some(next) {
-    can_be_flown(next.begins, task.need.count * circuit, tables, place, afterward(task))
+    can_be_flown(next.begins, task.need.count * circuit, tables, place, time_for_next(task, result))
   }
 
   // She's never offered darkness that has gone.
@@ -68,9 +75,25 @@ pub fn outlook(
     }
   }
 
+  // If she has no chance, she isn't sent past any takeoff that's still to come and would count, if
+  // she'd finish the whole need in that window.
+  claim every day: Int {
+    every takeoff: ClockTime {
+      if result.chances.is_empty()
+          and tables.night(place, day) is some(:dark(window))
+          and takeoff >= now
+          and window.has(takeoff)
+          and takeoff.date() >= task.from
+          and takeoff.minutes + task.need.count * circuit < window.ends.minutes {
+        result.next is some(next) and next.begins <= takeoff
+      }
+    }
+  }
+
   claim result.has_gaps == is_a_row_missing(tables, place, now, task.span())
   claim result.has_gaps_before_next
     == (result.next is some(next)
+      and next.begins >= task.deadline
       and is_a_row_missing(tables, place, now, Window { ..afterward(task), ends: next.begins }))
 
   now = clock.at(today, time_today)
@@ -83,6 +106,12 @@ pub fn outlook(
     has_gaps_before_next: next is some(night)
       and has_gaps(tables, place, now, Window { ..later, ends: night.begins }),
   }
+}
+
+// The next night is sought from the task's first date on, or past its deadline if it has chances.
+spec fn time_for_next(task: Task, found: Outlook) -> Window {
+  if not found.chances.is_empty() { return afterward(task) }
+  Window { begins: clock.start_of(task.from), ends: clock.end_of(calendar.end_of_calendar) }
 }
 
 // Whether the table lacks a row that could fall in `span`, from today's on, or from yesterday's if

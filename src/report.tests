@@ -113,10 +113,11 @@ fn night_lines(
     found = dark_stretches(pilot, place, span, missing * circuits.minutes)
     if found.is_empty() {
       lines.push("{place} has no night with enough darkness in that time.")
-      rest = Stretch { begins: max(span.begins, span.ends), ends: Int.max_value() }
+      rest = Stretch { ..span, ends: Int.max_value() }
       if dark_stretches(pilot, place, rest, demand.count * circuits.minutes).first() is some(next) {
         lines.push("The next with room for {demand.count} is {next.words()}.")
-        if lacks_a_row(pilot, place, Stretch { ..rest, ends: next.begins }) {
+        wait = Stretch { begins: max(span.begins, span.ends), ends: next.begins }
+        if next.begins >= span.ends and lacks_a_row(pilot, place, wait) {
           lines.push("There may be one sooner, on a date that's missing from its table.")
         }
       }
