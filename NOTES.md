@@ -28,6 +28,7 @@
 10. Planned flying is never experience in `calendar`, `practice` or `trip`.
 11. A line that's moved for spare days still counts on the failing day that it was chosen for.
 12. Every line after a CSV file's header that isn't blank is read as its own row, or the file is refused.
+13. The next night that I'm shown skips none that's still ahead, has room, and would count.
 
 ## Other rules
 - The flight's day isn't one of the 90, so a landing on 1 January counts through 1 April (31 March in
@@ -63,8 +64,12 @@
 - Darkness is offered from the minute of `--now` on. A window that has begun is shown from that
   minute, if what's left has room. The time doesn't change which entries count, a task's dates, or
   which trips are covered or refused.
+- If a place has no night for a task, the next is the first window with room for the need's whole count,
+  even across the deadline. It's measured and shown from the latest of its beginning, now, and the start
+  of the task's first date.
 - A missing row is warned of if it could fall in a task's dates, or between them and the next night,
   even in a part of today that has gone. That's from today's row on, or from yesterday's before noon.
+  "There may be one sooner" is left out if the next night is shown from before the deadline.
 - A stretch of darkness that two rows give is offered once.
 - A leg is at night if it's dark at either end at any time from its departure through its arrival.
   To be by day, both ends need rows for its dates and the day before.

@@ -155,11 +155,12 @@ For the `practice` command:
   that the table has from then on, with room for the task, is left out.
 - The last three are picked to be shown. Whatever she flies in one counts through the date that's given
   with it, which is the last on which its first minute counts.
-- The night on which darkness returns is the table's first after the task's dates with room for the
-  whole need.
-- A missing row is flagged just when it could fall in the task's dates or before darkness returns.
-  That's from today's row on, or from yesterday's before noon. If either stretch has no time in it, a
-  missing row beside it may be flagged too.
+- If a place has no night for the task, its next is the table's first with room for the whole need, from
+  now and the task's first date on. None is skipped, even if it spans the deadline. If the place does have
+  nights, the library's `next` is the first from the deadline on.
+- A missing row is flagged just when it could fall in the task's dates, or between them and a next night
+  that begins at the deadline or later. That's from today's row on, or from yesterday's before noon. If
+  either stretch has no time in it, a missing row beside it may be flagged too.
 
 **Plans**
 

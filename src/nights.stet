@@ -16,7 +16,8 @@ pub type CircuitMinutes = Int where it >= 1
 pub data Outlook {
   // Each stretch of darkness in which the task can be flown, earliest first.
   chances: List<Window>,
-  // The first after the deadline. By then more may expire, so it fits the whole need.
+  // The first with room for the whole need, since more may expire after the deadline. If there are
+  // no chances, it may begin before the deadline. Otherwise it's the first from the deadline on.
   next: Window?,
   has_gaps: Bool,              // The table lacks some of the task's nights, which may be dark too.
   has_gaps_before_next: Bool,  // So darkness may return sooner than `next`.
@@ -88,6 +89,14 @@ pub fn outlook(
         result.next is some(next) and next.begins <= takeoff
       }
     }
+  } by {
+    if tables.night(place, day) is some(:dark(window)) {
+      spec sought = time_for_next(task, result)
+      spec left = window.overlap(Window { ..sought, begins: max(sought.begins, now) })
+      prove if left.minutes() > task.need.count * circuit {
+        is_a_chance(left, tables, place, now, sought, task.need.count * circuit)
+      }
+    }
   }
 
   claim result.has_gaps == is_a_row_missing(tables, place, now, task.span())
@@ -97,13 +106,18 @@ pub fn outlook(
       and is_a_row_missing(tables, place, now, Window { ..afterward(task), ends: next.begins }))
 
   now = clock.at(today, time_today)
+  in_time = chances(tables, place, now, task.span(), task.missing, circuit)
   later = afterward(task)
-  next = chances(tables, place, now, later, task.need.count, circuit).first()
+
+  // A window that's too short on each side of the deadline may have room as a whole.
+  sought = if in_time.is_empty() { Window { ..later, begins: task.span().begins } } else { later }
+  next = chances(tables, place, now, sought, task.need.count, circuit).first()
   Outlook {
-    chances: chances(tables, place, now, task.span(), task.missing, circuit),
+    chances: in_time,
     next,
     has_gaps: has_gaps(tables, place, now, task.span()),
     has_gaps_before_next: next is some(night)
+      and night.begins >= task.deadline
       and has_gaps(tables, place, now, Window { ..later, ends: night.begins }),
   }
 }

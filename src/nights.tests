@@ -118,4 +118,24 @@ test "once the deadline has passed, the next night is what's left of it" {
     == window("2027-05-25 01:00", "2027-05-25 02:25")
 }
 
+test "a next night that begins before the deadline comes with no warning of a sooner one" {
+  var tables = Darkness.new()
+  tables.add("Bettles", date("2027-05-25"), dark("2027-05-26 01:45", "2027-05-26 02:16"))
+  for (deadline, is_warned) in [("2027-05-26 01:46", false), ("2027-05-26 01:45", true)] {
+    found = look(3, "2027-05-24", deadline, tables: tables)
+    expect found.next == window("2027-05-26 01:45", "2027-05-26 02:16")
+    expect found.has_gaps and found.has_gaps_before_next == is_warned
+  }
+}
+
+test "the next night is measured from the start of the task's first date" {
+  expect look(3, "2027-05-25", each("2027-05-24 09:00", "2027-05-25 00:10")).next
+    == window("2027-05-25 00:00", "2027-05-25 02:25")
+}
+
+test "where there are chances, the next night is the first from the deadline on" {
+  expect look(2, "2027-05-24", "2027-05-25 00:00").next
+    == window("2027-05-25 00:00", "2027-05-25 02:25")
+}
+
 expect look(Int.max_value(), "2027-05-24", "2027-05-28 00:00").chances.is_empty()
