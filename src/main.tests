@@ -1006,3 +1006,43 @@ test "the next night may span a trip's departure" with scenarios {
     expect reply.stdout.ends_with(" room for 3 is 2027-05-25 23:35 to 2027-05-26 00:25.\n")
   })
 }
+
+test "a last night says how long it's enough, if her other landings lapse first" with scenarios {
+  with_example(() => {
+    write_night_circuits()
+    write_logbook([4, 5, 6].flat_map(day => circuit_rows("2027-04-0{day},23:30,Bettles", 1)))
+    expect run_command("me practice --today 2027-05-15 --at Bettles") == CommandResult {
+      stdout: """
+        Night landings (FAA): current through 2027-07-03
+          To meet it on 2027-07-04:
+            1 x takeoff at night on wheels: from 2027-05-15 through 2027-07-03
+            1 x landing at night on wheels: from 2027-05-15 through 2027-07-03
+              Last nights with enough darkness at Bettles:
+                2027-05-25 01:41 to 2027-05-25 02:24, which counts through 2027-08-23, but is enough only through 2027-07-04
+                2027-05-26 01:47 to 2027-05-26 02:19, which counts through 2027-08-24, but is enough only through 2027-07-04
+                2027-05-27 01:53 to 2027-05-27 02:13, which counts through 2027-08-25, but is enough only through 2027-07-04
+
+        """,
+    }
+  })
+}
+
+test "tasks whose nights are enough through different dates don't share a list" with scenarios {
+  with_example(() => {
+    write_night_circuits()
+    write_logbook([
+      "2027-04-04,23:30,Bettles,wheels,takeoff,2", "2027-04-06,23:30,Bettles,wheels,landing,2",
+    ])
+    write_trip("wheels,Bettles,2027-05-28 02:00,Bettles,2027-05-28 02:05,yes,no")
+    expect run_command("me trip trip.csv --today 2027-05-26 --at Bettles").stdout.ends_with("""
+      To meet it on 2027-05-28:
+          1 x takeoff at night on wheels: from 2027-05-26 until 2027-05-28 02:00
+            Last nights with enough darkness at Bettles:
+              2027-05-27 01:53 to 2027-05-27 02:13, which counts through 2027-08-25, but is enough only through 2027-07-03
+          1 x landing at night on wheels: from 2027-05-26 until 2027-05-28 02:00
+            Last nights with enough darkness at Bettles:
+              2027-05-27 01:53 to 2027-05-27 02:13, which counts through 2027-08-25, but is enough only through 2027-07-05
+
+      """)
+  })
+}
