@@ -6,7 +6,7 @@ import ./currency { is_met }
 import ./darkness { Darkness }
 import ./gaps
 import ./logbook { Entry, Logbook, worth }
-import ./nights { CircuitMinutes }
+import ./nights { CircuitMinutes, Offer }
 import ./practice { Practice, Task, is_enough, is_exact }
 import ./rulebook { Need, Rule, Rulebook }
 import ./season { Plan, Request }
@@ -148,6 +148,46 @@ pub proof fn flying_in_a_chance_counts(
       progress(flight, task, tables, task.deadline.date_before()) == flight.count
     }
   }
+}
+
+// Once she has flown a task on one of its last nights, its need is met through the date that ends
+// that night's line.
+pub proof fn a_last_night_is_enough(
+  log: Logbook,
+  place: Str,
+  today: Date,
+  task: Task,
+  target: Date,
+  circuit: CircuitMinutes,
+  time_today: TimeOfDay,
+  offer: Offer,
+  flights: [Entry],
+  later: Logbook,
+  day: Date,
+) {
+  require is_exact(log, task, today, target)
+  require nights.outlook(log.darkness, place, today, task, circuit, time_today)
+    .last_offers(task.need.within)
+    .has(offer)
+  require is_logged(flights, log, later), flights.sum(flight => flight.count) >= task.missing
+  require every flight in flights {
+    task.need.on.has(flight.aircraft)
+      and task.need.of.has(flight.activity)
+      and flight.place == place
+      and flight.time is some(time_of_day)
+      and offer.window.has(clock.at(flight.date, time_of_day))
+      and flight.date <= day
+  }
+
+  require today <= day <= offer.counts_through
+
+  claim later.credit(task.need, day, day) >= task.need.count
+
+  prove every flight in flights {
+    worth(flight, task.need, log.darkness, day, day) == flight.count
+  }
+
+  credit_grows(log, task.need, today, flights, later, day, day)
 }
 
 // If a choice is flown on its dates, what's flown by `now` meets its rule on `day`, so long as the

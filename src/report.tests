@@ -128,7 +128,10 @@ fn night_lines(
     for night in found.last_items(3) {
       var last = day_of(night.begins)
       while demand.first_day(last + 1) <= day_of(night.begins) { last += 1 }
-      lines.push("{night.words()}, which counts through {date_of(last)}")
+      var enough = last
+      while pilot.credit(demand, enough) + missing < demand.count { enough -= 1 }
+      caveat = if enough < last { ", but is enough only through {date_of(enough)}" } else { "" }
+      lines.push("{night.words()}, which counts through {date_of(last)}{caveat}")
     }
 
     if lacks_a_row(pilot, place, span) {
