@@ -29,6 +29,8 @@
 11. A line that's moved for spare days still counts on the failing day that it was chosen for.
 12. Every line after a CSV file's header that isn't blank is read as its own row, or the file is refused.
 13. The next night that I'm shown skips none that's still ahead, has room, and would count.
+14. If I fly a task on one of its last nights, its need is met from then through the date that ends that
+    night's line.
 
 ## Other rules
 - The flight's day isn't one of the 90, so a landing on 1 January counts through 1 April (31 March in
@@ -64,6 +66,8 @@
 - Darkness is offered from the minute of `--now` on. A window that has begun is shown from that
   minute, if what's left has room. The time doesn't change which entries count, a task's dates, or
   which trips are covered or refused.
+- Tasks in a row share a list of nights only if their lists read the same, down to each "enough only
+  through" date.
 - If a place has no night for a task, the next is the first window with room for the need's whole count,
   even across the deadline. It's measured and shown from the latest of its beginning, now, and the start
   of the task's first date.

@@ -27,6 +27,10 @@ The second asks how to stay current across the summer. Part of its answer is:
             2027-05-25 01:41 to 2027-05-25 02:24, which counts through 2027-08-23
             2027-05-26 01:47 to 2027-05-26 02:19, which counts through 2027-08-24
 
+If a task is only part of a need's count, the flying in the logbook may lapse first. The night's line then
+ends with the last day on which the two together meet the need, as in `, but is enough only through
+2027-07-04`. That date is the need's alone, and the rule's other needs may end sooner.
+
 The last plans the flying that keeps her current on every day through September:
 
     Plan from 2027-05-15 through 2027-09-30
@@ -104,6 +108,7 @@ test/library.sh has a small program that uses all of these:
 | `trip.review(log, book, legs, today)` | whether each leg is covered |
 | `practice.to_keep(log, rule, today, through)` | the tasks that meet a rule |
 | `nights.outlook(log.darkness, place, today, task, minutes, time_today)` | the nights that have room for a task, from that `TimeOfDay` on (noon if it's left out) |
+| `outlook.last_offers(log, today, task)` | the last three of those nights, each with its `counts_through` and `enough_through` dates |
 | `season.plan(log, book, season.Request { today, through, places, circuit })` | a season's lines, gaps and missing rows. A request may also have `now`, `privileges`, `away` and `spare`, and `log.darkness.places()` gives every place |
 
 ## What's proved
@@ -153,8 +158,10 @@ For the `practice` command:
   the task's dates, down to the last landing.
 - The nights are in order, none is repeated, and none begins before the time that's given as now. None
   that the table has from then on, with room for the task, is left out.
-- The last three are picked to be shown. Whatever she flies in one counts through the date that's given
-  with it, which is the last on which its first minute counts.
+- The last three are picked to be shown. Whatever she flies in one counts through its "counts through"
+  date, which is the last on which its first minute counts.
+- Each is enough through the last day on which the logbook and the task, flown as that night begins, meet
+  the need. If she flies the task at any times in that night, the need is met from then through that day.
 - If a place has no night for the task, its next is the table's first with room for the whole need, from
   now and the task's first date on. None is skipped, even if it spans the deadline. If the place does have
   nights, the library's `next` is the first from the deadline on.
@@ -212,5 +219,6 @@ their own, with and without spare days, and flown, in src/season_model.tests.
 
 `practice.to_keep` panics if `through` is before today, and `practice.before` if its deadline is after
 its target date. The command refuses such a `--through` first. It's the same for a `season.Request`
-whose `spare` isn't 0 through 30. Indexes and arithmetic that aren't proved safe are checked as they
-run.
+whose `spare` isn't 0 through 30. `last_offers` panics if the logbook and the task could never meet the
+need together, as may happen with a task from another logbook. Indexes and arithmetic that aren't proved
+safe are checked as they run.

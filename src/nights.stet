@@ -3,11 +3,12 @@
 pub module
 
 import time { Date, TimeOfDay }
-import ./calendar { Period, is_recent }
+import ./calendar { is_recent }
 import ./clock { ClockTime }
 import ./darkness { Darkness, Window }
+import ./logbook { Logbook }
 import ./practice { Task }
-import ./rulebook { Count }
+import ./rulebook { Count, Need }
 
 // How long it takes to fly one takeoff and landing, or one of whatever else a need counts.
 pub type CircuitMinutes = Int where it >= 1
@@ -179,12 +180,19 @@ fn afterward(task: Task) -> Window {
   }
 }
 
-// A chance that's shown to the pilot, with the last day on which anything flown in it still counts.
-pub data Offer { window: Window, counts_through: Date }
+// A chance that's shown to the pilot.
+pub data Offer {
+  window: Window,
+  counts_through: Date,  // The last day on which anything flown in it still counts.
+  enough_through: Date,  // The last on which the logbook and the task, flown in it, meet the need.
+}
 
 const nights_shown = 3
 
-pub fn Outlook.last_offers(self, within: Period) -> List<Offer> {
+// `task` is the one that this outlook is for, and has to be part of the practice for `log`.
+pub fn Outlook.last_offers(self, log: Logbook, today: Date, task: Task) -> List<Offer> {
+  spec within = task.need.within
+
   claim result.size == min(3, @chances.size)
   claim every at, offer in result { offer.window == @chances[@chances.size - result.size + at] }
   claim every offer in result {
@@ -200,8 +208,33 @@ pub fn Outlook.last_offers(self, within: Period) -> List<Offer> {
     }
   }
 
-  @chances.last_items(nights_shown)
-    .map(window => Offer { window, counts_through: within.last_day(window.begins.date()) })
+  // It's enough on just the days when the logbook and the task, flown as it begins, meet the need.
+  claim every offer in result {
+    every day: Date {
+      if offer.window.begins.date() >= today {
+        flown = if is_recent(within, offer.window.begins.date(), day) { task.missing } else { 0 }
+        (day <= offer.enough_through)
+          == (log.credit(task.need, today, day) + flown >= task.need.count)
+      }
+    }
+  }
+
+  rest_ends = rest_lasts_until(log, today, task)
+  @chances.last_items(nights_shown).map(window => {
+    counts_through = task.need.within.last_day(window.begins.date())
+    Offer { window, counts_through, enough_through: min(counts_through, rest_ends) }
+  })
+}
+
+// The last day on which the logbook has the part of a need's count that its task leaves out.
+fn rest_lasts_until(log: Logbook, today: Date, task: Task) -> Date {
+  claim every day: Date {
+    (day <= result) == (log.credit(task.need, today, day) + task.missing >= task.need.count)
+  }
+
+  count = Count.of(task.need.count - task.missing) else return calendar.end_of_calendar
+  log.lasts_until(Need { ..task.need, count }, today)
+    else panic("a task asks for all that its logbook lacks")
 }
 
 // Whether `chance` outlasts `minutes` of flying, and is all that `span` has of one night from `now`

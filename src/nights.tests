@@ -1,5 +1,5 @@
-import ./rulebook { Need }
-import ./samples { dark, date, moment, window }
+import ./logbook { Entry }
+import ./samples { dark, date, flown, moment, window }
 
 // The rows are out of order on purpose.
 fn summer() -> Darkness {
@@ -13,6 +13,11 @@ fn summer() -> Darkness {
   tables
 }
 
+fn landings(missing: Int, from: Str, deadline: Str) -> Task {
+  need = Need { count: 3, of: ["landing"], on: ["wheels"], at_night: true, within: :days(90) }
+  Task { need, missing, from: date(from), deadline: moment(deadline) }
+}
+
 fn look(
   missing: Int,
   from: Str,
@@ -21,13 +26,11 @@ fn look(
   tables: Darkness = summer(),
   now: Str = "12:00",
 ) -> Outlook {
-  need = Need { count: 3, of: ["landing"], on: ["wheels"], at_night: true, within: :days(90) }
-  task = Task { need, missing, from: date(from), deadline: moment(deadline) }
   outlook(
     tables,
     "Bettles",
     date(today),
-    task,
+    landings(missing, from, deadline),
     10,
     TimeOfDay.parse(now) else panic("a test has a bad time"),
   )
@@ -91,11 +94,28 @@ test "darkness returns when there's enough for the whole need" {
   expect found.next == window("2027-07-19 01:50", "2027-07-19 02:21")
 }
 
+fn offers(missing: Int, logged: List<Entry> = []) -> List<Offer> {
+  var tables = summer()
+  tables.add("Bettles", date("2027-04-04"), dark("2027-04-04 22:15", "2027-04-05 06:01"))
+  task = landings(missing, "2027-05-24", "2027-05-28 00:00")
+  outlook(tables, "Bettles", task.from, task, 10)
+    .last_offers(Logbook.new(logged, tables), task.from, task)
+}
+
 test "a night that spans midnight counts from its first date" {
-  expect look(3, "2027-05-24", "2027-05-28 00:00")
-      .last_offers(:days(90))
-      .map(offer => offer.counts_through)
-    == [date("2027-08-22"), date("2027-08-24")]
+  expect offers(3).map(offer => offer.counts_through) == [date("2027-08-22"), date("2027-08-24")]
+  expect offers(3).all(offer => offer.enough_through == offer.counts_through)
+}
+
+test "a night is enough for as long as her latest night landings make up the rest" {
+  // The third is by day, and the fourth is dated after today.
+  logged = ["2027-04-04 23:00", "2027-04-05 01:00", "2027-05-01 12:00", "2027-05-25 01:00"].map(
+    when => flown(when, "Bettles", "wheels", "landing")
+  )
+  for (missing, last_day) in [(1, "2027-07-03"), (2, "2027-07-04")] {
+    expect offers(missing, logged).map(offer => offer.enough_through)
+      == List.filled(3, date(last_day))
+  }
 }
 
 test "a gap in the table isn't taken for a lack of darkness" {

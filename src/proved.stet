@@ -167,7 +167,7 @@ pub proof fn a_last_night_is_enough(
 ) {
   require is_exact(log, task, today, target)
   require nights.outlook(log.darkness, place, today, task, circuit, time_today)
-    .last_offers(task.need.within)
+    .last_offers(log, today, task)
     .has(offer)
   require is_logged(flights, log, later), flights.sum(flight => flight.count) >= task.missing
   require every flight in flights {
@@ -179,7 +179,7 @@ pub proof fn a_last_night_is_enough(
       and flight.date <= day
   }
 
-  require today <= day <= offer.counts_through
+  require today <= day <= offer.enough_through
 
   claim later.credit(task.need, day, day) >= task.need.count
 

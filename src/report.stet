@@ -3,9 +3,9 @@ import time { Date, TimeOfDay }
 import unicode
 import ./clock
 import ./currency { Standing }
-import ./darkness { Darkness, Window }
+import ./darkness { Window }
 import ./logbook { Entry, Logbook }
-import ./nights { CircuitMinutes }
+import ./nights { CircuitMinutes, Offer }
 import ./practice { Practice, Task }
 import ./rulebook { Names, Privilege, Rule, Rulebook }
 import ./season { Plan, Warning }
@@ -80,7 +80,7 @@ pub fn practice_list(
 
   plans
     .sorted_by(plan => days_left(plan.standing, today))
-    .map(plan => describe_practice(plan, log.darkness, today, circuits))
+    .map(plan => describe_practice(plan, log, today, circuits))
     .join("\n")
 }
 
@@ -89,11 +89,11 @@ fn days_left(standing: Standing, today: Date) -> Int {
   if standing is :current(last_day) { last_day.day_number() - today.day_number() + 1 } else { 0 }
 }
 
-fn describe_practice(plan: Practice, tables: Darkness, today: Date, circuits: Circuits) -> Text {
+fn describe_practice(plan: Practice, log: Logbook, today: Date, circuits: Circuits) -> Text {
   var text = "{title(plan.rule)}: {describe(plan.standing)}\n  To meet it on {plan.target}:\n"
   for at, tasks in plan.choices {
     if at > 0 { text.add("  or else:\n") }
-    text.add(describe_tasks(tasks, tables, today, circuits))
+    text.add(describe_tasks(tasks, log, today, circuits))
     if plan.may_lapse_after(tasks) is some(last_day) {
       text.add("    It may lapse in between, since what's flown by {last_day} would be too old.\n")
     }
@@ -103,8 +103,8 @@ fn describe_practice(plan: Practice, tables: Darkness, today: Date, circuits: Ci
 }
 
 // Takeoffs and landings usually have the same nights, which are then given once, after both.
-fn describe_tasks(tasks: [Task], tables: Darkness, today: Date, circuits: Circuits) -> Text {
-  offers = tasks.map(task => describe_nights(task, tables, today, circuits))
+fn describe_tasks(tasks: [Task], log: Logbook, today: Date, circuits: Circuits) -> Text {
+  offers = tasks.map(task => describe_nights(task, log, today, circuits))
   var text = Text()
   for at, task in tasks {
     text.add("    {describe_task(task)}\n")
@@ -135,13 +135,13 @@ fn either(words: Names) -> Text {
   if last == 0 { words[0] } else { "{words[..last].join(", ")} or {words[last]}" }
 }
 
-fn describe_nights(task: Task, tables: Darkness, today: Date, circuits: Circuits) -> Text {
+fn describe_nights(task: Task, log: Logbook, today: Date, circuits: Circuits) -> Text {
   if not task.need.at_night { return "" }
   if circuits.places.is_empty() { return "      There are no darkness tables.\n" }
 
   var text = Text()
   for place in circuits.places {
-    outlook = nights.outlook(tables, place, today, task, circuits.minutes, circuits.now)
+    outlook = nights.outlook(log.darkness, place, today, task, circuits.minutes, circuits.now)
     if outlook.chances.is_empty() {
       text.add("      {place} has no night with enough darkness in that time.\n")
       if outlook.next is some(next) {
@@ -152,16 +152,23 @@ fn describe_nights(task: Task, tables: Darkness, today: Date, circuits: Circuits
       }
     } else {
       text.add("      Last nights with enough darkness at {place}:\n")
-      for offer in outlook.last_offers(task.need.within) {
-        text.add(
-          "        {describe_window(offer.window)}, which counts through {offer.counts_through}\n"
-        )
+      for offer in outlook.last_offers(log, today, task) {
+        text.add("        {describe_offer(offer)}\n")
       }
     }
 
     if outlook.has_gaps {
       text.add("        Some of those dates are missing from its table.\n")
     }
+  }
+
+  text
+}
+
+fn describe_offer(offer: Offer) -> Text {
+  var text = "{describe_window(offer.window)}, which counts through {offer.counts_through}"
+  if offer.enough_through < offer.counts_through {
+    text.add(", but is enough only through {offer.enough_through}")
   }
 
   text
@@ -183,7 +190,7 @@ pub fn trip_verdict(
 
   text.add("\nThe trip is NOT COVERED. It needs this practice:\n")
   for plan in trip.practice_for(verdict, log, book, today) {
-    text.add("\n{describe_practice(plan, log.darkness, today, circuits)}")
+    text.add("\n{describe_practice(plan, log, today, circuits)}")
   }
 
   text

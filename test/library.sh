@@ -42,6 +42,10 @@ fn main() {
   outlook = nights.outlook(log.darkness, "Bettles", today, plan.choices[0][1], 10)
   if outlook.chances.last() is some(night) { Console.print("last night: {night.begins}") }
 
+  if outlook.last_offers(log, today, plan.choices[0][1]).last() is some(offer) {
+    Console.print("enough through: {offer.enough_through}")
+  }
+
   small_hours = TimeOfDay { hour: 1, minute: 30, second: 0, ms: 0 }
   early = nights.outlook(log.darkness, "Bettles", today, plan.choices[0][1], 10, small_hours)
   if early.chances.first() is some(night) { Console.print("first night: {night.begins}") }
@@ -62,6 +66,7 @@ diff - out <<'END'
 wheels with passengers at night: 2027-07-03
 covered: false
 last night: 2027-05-26 01:47
+enough through: 2027-08-24
 first night: 2027-05-15 01:30
 last line: 2027-08-24
 gaps: false
