@@ -1046,3 +1046,38 @@ test "tasks whose nights are enough through different dates don't share a list" 
       """)
   })
 }
+
+test "a line that can't have all its spare days gets as many as it can" with scenarios {
+  with_example(() => {
+    write_water_landings()
+    command =
+      "me plan --today 2027-06-24 --through 2027-08-15 --spare 5 " + "--away 2027-08-01..2027-08-04"
+    expect run_command(command) == CommandResult {
+      stdout: """
+        Plan from 2027-06-24 through 2027-08-15
+        2027-06-24: 5 x landing on floats
+        2027-08-05: 5 x landing on floats
+        No gaps.
+
+        """,
+    }
+  })
+}
+
+test "a night line moves to the first night that hasn't gone" with scenarios {
+  with_example(() => {
+    keep_only_bettles()
+    write_night_circuits()
+    write_logbook(circuit_rows("2027-04-04,23:30,Bettles", 3))
+    expect run_command("me plan --today 2027-05-15 --through 2027-07-10 --spare 12")
+      == CommandResult {
+        stdout: """
+          Plan from 2027-05-15 through 2027-07-10
+          2027-05-16 00:56 at Bettles: 3 x takeoff on wheels
+          2027-05-16 00:56 at Bettles: 3 x landing on wheels
+          No gaps.
+
+          """,
+      }
+  })
+}
