@@ -164,12 +164,16 @@ fn with_line(
   tried = before.sorted_by(each => -each.minute) + on_the_day.sorted_by(each => each.minute)
   (unmoved, chosen) = try at_first_with_room(lines, demand, just, wish, tried)
 
-  new_day = day_of(chosen.minute) - wish.spare
-  if wish.spare == 0 or new_day < demand.first_day(day) { return unmoved }
-  there = usable.filter(each => day_of(each.minute) == new_day and each.place == chosen.place)
-  last_first = there.sorted_by(each => -each.minute)
-  (moved, _) = at_first_with_room(lines, demand, just, wish, last_first) else return unmoved
-  moved
+  old_day = day_of(chosen.minute)
+  if old_day - wish.spare < demand.first_day(day) { return unmoved }
+  for new_day in old_day - wish.spare..old_day {
+    there = usable.filter(each => day_of(each.minute) == new_day and each.place == chosen.place)
+    last_first = there.sorted_by(each => -each.minute)
+    (moved, _) = at_first_with_room(lines, demand, just, wish, last_first) else continue
+    return moved
+  }
+
+  unmoved
 }
 
 fn with_way(

@@ -166,13 +166,23 @@ pub fn choose_with_spare(
 
   claim if spare == 0 { result == choose(starts, from, day, fits) }
 
-  // Spare days never lose a line, or send her to another place or date than she asked for.
+  // Spare days never lose a line, or send her to another place or earlier than she asked for. A
+  // line stays if the date that she asked for is too old.
   claim match choose(starts, from, day, fits) {
     none => result is none
-    some(unmoved) => result is some(start)
-      and (start == unmoved
-        or start.place() == unmoved.place()
-          and start.date().day_number() == unmoved.date().day_number() - spare)
+    some(unmoved) =>
+      result is some(start) and (start == unmoved or unmoved.may_move_to(start, from, spare))
+  }
+
+  // She never gets fewer spare days than she could have had, or any but the last start on that
+  // date.
+  claim if choose(starts, from, day, fits) is some(unmoved) and result is some(start) {
+    every other in starts {
+      if unmoved.may_move_to(other, from, spare) and fits(other) {
+        start.date() < other.date()
+          or start.date() == other.date() and start.begins() >= other.begins()
+      }
+    }
   }
 
   chosen = try choose(starts, from, day, fits)
@@ -185,6 +195,11 @@ pub fn choose_with_spare(
   before_date = first_before(starts, clock.start_of(earlier))
   starts[on_date..before_date].first_where(each => each.place() == chosen.place() and fits(each))
     else chosen
+}
+
+spec fn Start.may_move_to(self, other: Start, from: Date, spare: Int) -> Bool {
+  day = @date().day_number()
+  other.place() == @place() and from.day_number() <= day - spare <= other.date().day_number() < day
 }
 
 fn first_before(starts: [Start], moment: ClockTime) -> Int {
