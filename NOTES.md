@@ -1,14 +1,7 @@
 # Notes
 
 ## Open questions
-- **Where should a line go if I can't fly it `--spare` days earlier?** That date may have gone, I may be
-  away, or its place may have no start with room for it then. Rule 9 outranks the move, so the line
-  stays where it was, as it does when the date is too old. We try no other date or place, and the
-  answer doesn't say which lines got no spare days.
-- **What if only the last start on the earlier date is too short?** By rule 9 the line can't take it, so
-  it takes that place's last start on that date that has room.
-- **Should a line move even if that opens a gap later?** It does, since the gaps go by its new date. It
-  can happen when nights have room for just what's missing, and the gap is shown.
+None.
 
 ## Rules that must always hold
 1. My privilege holds through the last day that I'm shown and, without more flying, fails on the
@@ -92,8 +85,11 @@
 - Only if no start has room for the whole count, even on the failing day, is just what's missing
   added. If that raises a line, the window must have room for the line's new total.
 - With `--spare`, a line moves that many days earlier as soon as it's chosen, so later lines go by its
-  new date. It stays if that date would be too old to count on its failing day.
-- A night line that moves keeps its place, and takes the last start there on the earlier date.
+  new date, even if that opens a gap. If I can't fly it then, it moves by the most days, fewer than those,
+  that give a date on which I can. With no such date, it stays.
+- A line also stays if the whole of `--spare` would make it too old to count on its failing day, even
+  though fewer days wouldn't.
+- A night line that moves keeps its place, and takes the last start there on its new date that has room.
 - A line that moves raises the same line on its new date, as it would have on the old one: to the whole
   count, or by just what's missing. What was already planned on the old date stays as it was.
 - A night line is dated by its start, so its circuits may run past midnight into a day when I'm away.

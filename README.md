@@ -48,8 +48,9 @@ Planned flying counts for the other commands only once it's in the logbook.
 
 Each line is on the last day that will do. To leave room for weather, add `--spare 5`, and each is
 dated five days earlier. It takes 0 through 30, and is 0 by default. Earlier flying lapses sooner, so
-spare days may mean more outings. A line stays where it was if the earlier date would be too old to
-count, has gone, is a day away, or has too little darkness at the line's place.
+spare days may mean more outings. If the earlier date has gone, is a day away, or has too little darkness
+at the line's place, the line moves by as many days as it can. It stays where it was if there's no such
+date, or if all five days would make it too old to count.
 
 Without `--today` it's the machine's date. Darkness is offered from `--now HH:MM` on, which is the
 time today on the files' clock. Without it, that's noon if `--today` is given, and otherwise the
@@ -91,7 +92,7 @@ file's own line numbers. A logbook or darkness file may be blank, or have only i
 - On a planned line's date, its rule may be met only once the line is flown.
 - A window has room for each planned line by itself, not for all the lines that start in it.
 - A plan doesn't consider travel between places.
-- A plan doesn't mark the lines that got no spare days.
+- A plan doesn't mark the lines that got fewer spare days than were asked for, or none.
 - Where nights have room for only part of a line, spare days can open a gap. Try it without them too.
 
 ## The library
@@ -180,14 +181,17 @@ For the `practice` command:
 - Each line is dated from today through the plan's last day. If it has a time, it's dark at its place
   from then through the landing of its last circuit.
 
-Those hold with any spare days. The next two are proved only of the steps that choose the lines. That
+Those hold with any spare days. The next three are proved only of the steps that choose the lines. That
 those steps are given her `--away`, `--now`, `--at` and `--spare`, and that each line they choose ends up
 in the plan, is only tested.
 
 - No line is dated on a day when she's away. One that has a time starts no sooner than now, at a place
   that was searched.
 - A line counts in full on the failing day that it's chosen for, whether or not spare days move it. It
-  moves by just that many days, at the same place, or not at all. With no spare days, it never moves.
+  moves by at most that many days, at the same place. It stays if there are no spare days, or if all of
+  them would make it too old.
+- Otherwise, of the starts with room that were found at its place on those days, it takes the earliest
+  date's last. That every start is found is only tested.
 
 Nothing proves that there's time or darkness in which to fly the practice, or all of a plan's lines
 together.
@@ -204,16 +208,15 @@ stop at the library's answers. Those about flying the practice or a plan are in 
 - The warning of a lapse in a trip's practice.
 - Which lines a plan chooses, their order, and the missing rows that it names. A plan with no flying
   and true gaps would meet the claims.
-- That a line does move for spare days when it can, takes the last start on its new date, and keeps
-  its count.
+- That a line keeps its count when it moves for spare days.
 - The notes about a leg that lacks a darkness table, and entries that weren't counted.
 
 Standings, trips and each line of the three reports are compared with a slow model on random pilots,
 in src/model.tests and src/report.tests. Their times cluster at dusk, dawn and midnight, their
 tables have gaps, and their trips have up to four legs. They also fly the practice that they're
-given. Files with stray quotes or missing columns are drawn in src/sheets.tests. test/scale.sh runs
-each command on 200,000 entries, with a plan for 1,000 days. Plans are compared with a slow model of
-their own, with and without spare days, and flown, in src/season_model.tests.
+given. Files with stray quotes, missing columns or blank rows are drawn in src/sheets.tests.
+test/scale.sh runs each command on 200,000 entries, with a plan for 1,000 days. Plans are compared with a
+slow model of their own, with and without spare days, and flown, in src/season_model.tests.
 
 ## What's checked at run time
 

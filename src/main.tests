@@ -884,8 +884,9 @@ test "spare days put no line in the past or on a day away" with scenarios {
     write_water_landings()
     for (options, expected) in [
       ("--today 2027-06-23", "2027-06-23"),
-      ("--today 2027-06-24", "2027-06-28"),
-      ("--today 2027-05-15 --away 2027-06-23..2027-06-23", "2027-06-28"),
+      ("--today 2027-06-24", "2027-06-24"),
+      ("--today 2027-05-15 --away 2027-06-23..2027-06-23", "2027-06-24"),
+      ("--today 2027-05-15 --away 2027-06-23..2027-06-27", "2027-06-28"),
       ("--today 2027-05-15 --away 2027-06-24..2027-06-27", "2027-06-23"),
       ("--today 2027-05-15 --away 2027-06-26..2027-06-30", "2027-06-20"),
     ] {

@@ -9,7 +9,7 @@ import ./starts { Availability, Start }
 import ./tally { Tally }
 
 // The lines for `rules`, in no special order. Each is in one of the `preferred` aircraft kinds, if
-// its need allows any, and is moved `spare` days earlier if it can be.
+// its need allows any, and is moved up to `spare` days earlier.
 pub fn lines(
   log: Logbook,
   rules: [Rule],

@@ -26,7 +26,7 @@ pub data Request {
   now: TimeOfDay = clock.noon,
   privileges: List<Privilege> = [],  // With none, all the rules are planned.
   away: List<Dates> = [],
-  spare: SpareDays = 0,  // Each line is dated this many days early, if it can be.
+  spare: SpareDays = 0,  // Each line is dated up to this many days early.
 }
 
 pub data Plan {

@@ -148,8 +148,8 @@ pub fn choose(starts: [Start], from: Date, day: Date, fits: pure fn(Start) -> Bo
   starts[on_day..before_day].filter(fits).min_by(start => start.begins())
 }
 
-// Chooses a start, and then moves it to the last that fits at the same place `spare` days earlier.
-// It stays if that's before `from`, or if there's no such start, as on a day when she's away.
+// Chooses a start, and then moves it as many days earlier as it can, up to `spare`, to that date's
+// last that fits at the same place. It stays if all `spare` days would take it before `from`.
 pub fn choose_with_spare(
   starts: [Start],
   from: Date,
@@ -186,15 +186,17 @@ pub fn choose_with_spare(
   }
 
   chosen = try choose(starts, from, day, fits)
-  if spare == 0 { return chosen }  // It may not be the last start on its own date.
+  earliest = chosen.date().plus_days(-spare) else return chosen
+  if earliest < from { return chosen }
 
-  earlier = chosen.date().plus_days(-spare) else return chosen
-  if earlier < from { return chosen }
+  before_chosen = first_before(starts, clock.start_of(chosen.date()))
+  too_early = first_before(starts, clock.start_of(earliest))
+  furthest = starts[before_chosen..too_early].last_where(
+    each => each.place() == chosen.place() and fits(each)
+  ) else return chosen
 
-  on_date = first_before(starts, clock.end_of(earlier))
-  before_date = first_before(starts, clock.start_of(earlier))
-  starts[on_date..before_date].first_where(each => each.place() == chosen.place() and fits(each))
-    else chosen
+  on_date = first_before(starts, clock.end_of(furthest.date()))
+  starts[on_date..].first_where(each => each.place() == chosen.place() and fits(each))
 }
 
 spec fn Start.may_move_to(self, other: Start, from: Date, spare: Int) -> Bool {

@@ -89,16 +89,23 @@ test "a night line moves to its own place's last start with room on the earlier 
   expect with_spare(4, "2027-05-01", 3) == "2027-05-19 23:55 Bettles"
 }
 
-test "a line stays if the earlier date is too old" {
+test "a line stays if the earlier date is too old, even if fewer days would do" {
   expect with_spare(3, "2027-05-21", 2) == unmoved
+  expect with_spare(4, "2027-05-20", 2) == unmoved
 }
 
-test "a line stays if it couldn't be flown on the earlier date" {
+test "a line moves by fewer days if it couldn't be flown on the earlier date" {
+  expect with_spare(5, "2027-05-01", 2) == "2027-05-19 23:55 Bettles"  // That was yesterday.
+  away: List<Dates> = [dates("2027-05-19", "2027-05-19")]
+  expect with_spare(4, "2027-05-01", 2, away) == "2027-05-20 22:00 Bettles"
+  expect with_spare(4, "2027-05-01", 3, away) == "2027-05-20 00:00 Bettles"
+}
+
+test "a line stays if it couldn't be flown on the earlier date, or on any in between" {
   expect with_spare(1, "2027-05-01", 2) == unmoved  // It's dark nowhere.
   expect with_spare(2, "2027-05-01", 2) == unmoved  // It's dark only at Coldfoot.
   expect with_spare(3, "2027-05-01", 6) == unmoved  // Neither start has room.
   expect with_spare(4, "2027-05-01", 7) == unmoved  // Too much of the night has gone.
-  expect with_spare(5, "2027-05-01", 2) == unmoved  // That was yesterday.
   expect with_spare(3, "2027-05-01", 2, [dates("2027-05-20", "2027-05-20")]) == unmoved
 }
 
