@@ -1,5 +1,5 @@
 import ./logbook { Entry }
-import ./samples { dark, date, flown, moment, window }
+import ./samples { dark, date, flown, moment, time_of_day, window }
 
 // The rows are out of order on purpose.
 fn summer() -> Darkness {
@@ -26,14 +26,7 @@ fn look(
   tables: Darkness = summer(),
   now: Str = "12:00",
 ) -> Outlook {
-  outlook(
-    tables,
-    "Bettles",
-    date(today),
-    landings(missing, from, deadline),
-    10,
-    TimeOfDay.parse(now) else panic("a test has a bad time"),
-  )
+  outlook(tables, "Bettles", date(today), landings(missing, from, deadline), 10, time_of_day(now))
 }
 
 test "the last night is the last that has room for every circuit" {

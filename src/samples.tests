@@ -1,5 +1,5 @@
 // Short ways to write the values that tests need.
-import time { Date }
+import time { Date, TimeOfDay }
 import ./calendar { Dates }
 import ./clock { ClockTime }
 import ./darkness { Night, Window }
@@ -9,6 +9,10 @@ import ./rulebook { Need, Rule, Rulebook, Way }
 pub fn date(text: Str) -> Date { Date.parse(text) else panic("a test has a bad date") }
 
 pub fn dates(first: Str, last: Str) -> Dates { Dates { first: date(first), last: date(last) } }
+
+pub fn time_of_day(text: Str) -> TimeOfDay {
+  TimeOfDay.parse(text) else panic("a test has a bad time")
+}
 
 pub fn moment(text: Str) -> ClockTime { ClockTime.read(text) else panic("a test has a bad time") }
 
@@ -25,8 +29,14 @@ pub fn example_rules() -> Rulebook { Rulebook.parse(rules_file) }
 // `when` is a date, with or without a time.
 pub fn flown(when: Str, place: Str, aircraft: Str, activity: Str, count: Int = 1) -> Entry {
   (day, rest) = when.cut(' ')
-  time_of_day = rest.map(text => time.TimeOfDay.parse(text) else panic("a test has a bad time"))
-  Entry { date: date(day), time: time_of_day, place, aircraft, activity, count }
+  Entry {
+    date: date(day),
+    time: rest.map(text => time_of_day(text)),
+    place,
+    aircraft,
+    activity,
+    count,
+  }
 }
 
 // So many of an activity on wheels, within so many days.

@@ -5,79 +5,6 @@ import ./samples { dark, date, example_rules, flown }
 const logbook_header = "date,time,place,aircraft,activity,count\n"
 const darkness_header = "place,date,begins,ends\n"
 
-fn logbook_error(text: Str) -> Text {
-  _ = read_logbook(text, example_rules()) catch e { return "{e}" }
-  "accepted"
-}
-
-fn darkness_error(text: Str) -> Text {
-  _ = read_darkness(text) catch e { return "{e}" }
-  "accepted"
-}
-
-test "a logbook may come from a spreadsheet, with columns of its own" {
-  text = "\u{feff}Date,Time,Place,Aircraft,Activity,Count,Remarks\r\n"
-    + "2027-05-21, 01:30, Bettles ,wheels,landing,3,\"moose, on runway\"\r\n"
-    + ",,,,,,\r\n"
-    + "2027-05-22,,,floats,flight review,1,\r\n"
-  expect read_logbook(text, example_rules()) == [
-    flown("2027-05-21 01:30", "Bettles", "wheels", "landing", 3),
-    flown("2027-05-22", "", "floats", "flight review"),
-  ]
-}
-
-test "a mistake in the logbook is reported with its line" {
-  expect logbook_error(logbook_header + "2027-05-21,,Bettles,float,landing,1")
-    == `"float" isn't in the rules' list of aircraft, on line 2`
-  expect logbook_error(logbook_header + "2027-05-21,,Bettles,floats,landings,1")
-    == `"landings" isn't in the rules' list of activities, on line 2`
-  expect logbook_error(logbook_header + "2027-02-30,,Bettles,floats,landing,1")
-    == "date: must be a date, such as 2026-01-02, on line 2"
-  expect logbook_error(logbook_header + "2027-02-03,,Bettles,floats,landing,0")
-    == "count: must be at least 1, on line 2"
-}
-
-test "a mistake in a darkness table is reported with its line" {
-  expect darkness_error(darkness_header + "Bettles,2027-05-20,2027-05-21 01:20,")
-    == "give both begins and ends, or neither, on line 2"
-  expect darkness_error(darkness_header + "Bettles,2027-05-20,01:20,02:20")
-    == "begins: must be a date and a time, such as 2027-05-20 01:15, on line 2"
-  expect darkness_error(darkness_header + "Bettles,2027-05-20,,\nBettles,2027-05-20,,")
-    == "this place already has a row for that date, on line 3"
-}
-
-test "misnamed columns aren't taken for nights with no darkness" {
-  expect darkness_error("place,date,start,end\nBettles,2027-05-20,,")
-    .starts_with("begins: there's no column with this name")
-}
-
-test "a darkness table tells a light night from one that wasn't supplied" {
-  tables = read_darkness(
-    darkness_header + "Bettles,2027-05-20,2027-05-21 01:20,2027-05-21 02:45\nBettles,2027-05-21,,\n"
-  )
-  day = date("2027-05-20").day_number()
-  expect tables.night("Bettles", day) == dark("2027-05-21 01:20", "2027-05-21 02:45")
-  expect tables.night("Bettles", day + 1) == :light
-  expect tables.night("Bettles", day + 2) is none
-}
-
-fn trip_error(text: Str) -> Text {
-  _ = read_trip(text, example_rules()) catch e { return "{e}" }
-  "accepted"
-}
-
-test "a leg has to say whether it carries passengers, and can't go back in time" {
-  columns = "aircraft,from,departs,to,arrives"
-  header = "{columns},passengers,instruments\n"
-  route = "skis,Bettles,2027-05-20 09:00,Bettles,2027-05-20 10:00"
-  expect trip_error("{header}{route},yes,no") == "accepted"
-  expect trip_error("{header}{route},,no")
-    == "passengers: is empty, but must be one of the allowed values (yes, no), on line 2"
-  expect trip_error("{columns},pasengers,instruments\n{route},yes,no").contains("passengers")
-  expect trip_error("{header}skis,Bettles,2027-05-20 23:00,Bettles,2027-05-20 01:00,yes,no")
-    == "a leg can't arrive before it departs, on line 2"
-}
-
 type Sheet = logbook | darkness | trip
 
 fn Sheet.columns(self) -> Text {
@@ -105,6 +32,14 @@ fn Sheet.read_places(self, text: Str) -> List<Text> {
   }
 }
 
+// Why the file is refused, or else "accepted".
+fn Sheet.error(self, text: Str) -> Text {
+  _ = @read_places(text) catch e { return "{e}" }
+  "accepted"
+}
+
+const runs_on: Str = "a quoted cell runs past the end of its line"
+
 const places: List<Text> = ["Bettles", "Nome", "Kotzebue", "Galena"]
 
 // The header and a row for each of `places`. Each has `remarks` in the same one to three columns.
@@ -128,6 +63,64 @@ fn file_of(edit rng: Rng, rows: [Text]) -> Text {
   if rng.below(2) == 0 { rows.join(ending) } else { rows.join(ending) + ending }
 }
 
+test "a logbook may come from a spreadsheet, with columns of its own" {
+  text = "\u{feff}Date,Time,Place,Aircraft,Activity,Count,Remarks\r\n"
+    + "2027-05-21, 01:30, Bettles ,wheels,landing,3,\"moose, on runway\"\r\n"
+    + ",,,,,,\r\n"
+    + "2027-05-22,,,floats,flight review,1,\r\n"
+  expect read_logbook(text, example_rules()) == [
+    flown("2027-05-21 01:30", "Bettles", "wheels", "landing", 3),
+    flown("2027-05-22", "", "floats", "flight review"),
+  ]
+}
+
+test "a mistake in the logbook is reported with its line" {
+  expect Sheet.logbook.error(logbook_header + "2027-05-21,,Bettles,float,landing,1")
+    == `"float" isn't in the rules' list of aircraft, on line 2`
+  expect Sheet.logbook.error(logbook_header + "2027-05-21,,Bettles,floats,landings,1")
+    == `"landings" isn't in the rules' list of activities, on line 2`
+  expect Sheet.logbook.error(logbook_header + "2027-02-30,,Bettles,floats,landing,1")
+    == "date: must be a date, such as 2026-01-02, on line 2"
+  expect Sheet.logbook.error(logbook_header + "2027-02-03,,Bettles,floats,landing,0")
+    == "count: must be at least 1, on line 2"
+}
+
+test "a mistake in a darkness table is reported with its line" {
+  expect Sheet.darkness.error(darkness_header + "Bettles,2027-05-20,2027-05-21 01:20,")
+    == "give both begins and ends, or neither, on line 2"
+  expect Sheet.darkness.error(darkness_header + "Bettles,2027-05-20,01:20,02:20")
+    == "begins: must be a date and a time, such as 2027-05-20 01:15, on line 2"
+  expect Sheet.darkness.error(darkness_header + "Bettles,2027-05-20,,\nBettles,2027-05-20,,")
+    == "this place already has a row for that date, on line 3"
+}
+
+test "misnamed columns aren't taken for nights with no darkness" {
+  expect Sheet.darkness.error("place,date,start,end\nBettles,2027-05-20,,")
+    .starts_with("begins: there's no column with this name")
+}
+
+test "a darkness table tells a light night from one that wasn't supplied" {
+  tables = read_darkness(
+    darkness_header + "Bettles,2027-05-20,2027-05-21 01:20,2027-05-21 02:45\nBettles,2027-05-21,,\n"
+  )
+  day = date("2027-05-20").day_number()
+  expect tables.night("Bettles", day) == dark("2027-05-21 01:20", "2027-05-21 02:45")
+  expect tables.night("Bettles", day + 1) == :light
+  expect tables.night("Bettles", day + 2) is none
+}
+
+test "a leg has to say whether it carries passengers, and can't go back in time" {
+  columns = "aircraft,from,departs,to,arrives"
+  header = "{columns},passengers,instruments\n"
+  route = "skis,Bettles,2027-05-20 09:00,Bettles,2027-05-20 10:00"
+  expect Sheet.trip.error("{header}{route},yes,no") == "accepted"
+  expect Sheet.trip.error("{header}{route},,no")
+    == "passengers: is empty, but must be one of the allowed values (yes, no), on line 2"
+  expect Sheet.trip.error("{columns},pasengers,instruments\n{route},yes,no").contains("passengers")
+  expect Sheet.trip.error("{header}skis,Bettles,2027-05-20 23:00,Bettles,2027-05-20 01:00,yes,no")
+    == "a leg can't arrive before it departs, on line 2"
+}
+
 test "whatever quotes she types in her remarks, every row is read or the file is refused" (
   sheet: Sheet,
   seed: u64,
@@ -142,8 +135,6 @@ test "whatever quotes she types in her remarks, every row is read or the file is
     expect found == places
   }
 }
-
-const runs_on: Str = "a quoted cell runs past the end of its line"
 
 test "remarks that a spreadsheet has quoted are accepted, unless one has several lines" (
   sheet: Sheet,
@@ -173,11 +164,6 @@ test "a quote that's left open is reported on its own line, whatever follows" (s
   rest = each("", "\n", "\n\"", "\n\n\",,", "\nmail\n\"big moose", "\n\",snow 6\"")
   text = rows[..at].map(row => "{row}\n").join("") + "\"{rest}"
   expect sheet.error(text) == "{runs_on}, on line {at + 1}"
-}
-
-fn Sheet.error(self, text: Str) -> Text {
-  _ = @read_places(text) catch e { return "{e}" }
-  "accepted"
 }
 
 test "a file is refused just when its header lacks a column, whatever follows" (

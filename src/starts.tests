@@ -1,4 +1,4 @@
-import ./samples { dark, date, dates, window }
+import ./samples { dark, date, dates, time_of_day, window }
 
 // Both places are dark over two midnights, but Coldfoot's second night ends sooner.
 fn nights_from(now: Str, away: List<Dates> = []) -> List<Start> {
@@ -10,7 +10,7 @@ fn nights_from(now: Str, away: List<Dates> = []) -> List<Start> {
 
   free = Availability {
     season: dates("2027-05-20", "2027-05-25"),
-    now: TimeOfDay.parse(now) else panic("a test has a bad time"),
+    now: time_of_day(now),
     away,
     places: ["Coldfoot", "Bettles"],
   }
@@ -66,7 +66,7 @@ fn with_spare(spare: Size, from: Str, count: Count, away: List<Dates> = []) -> T
   tables.add("Bettles", date("2027-05-22"), dark("2027-05-23 01:00", "2027-05-23 03:00"))
   free = Availability {
     season: dates("2027-05-19", "2027-05-25"),
-    now: TimeOfDay.parse("23:55") else panic("a test has a bad time"),
+    now: time_of_day("23:55"),
     away,
     places: ["Coldfoot", "Bettles"],
   }
