@@ -21,6 +21,114 @@ fn with_example(scene: fn()) {
   )
 }
 
+// A need, as it's written in rules.json.
+fn need(
+  count: Int,
+  activity: Str,
+  within: Str,
+  at_night: Bool = false,
+  on: [Text] = ["wheels"],
+) -> Text {
+  "\{\"count\": {count}, \"of\": [\"{activity}\"], \"on\": {quoted(on)}, "
+    + "\"at_night\": {at_night}, \"within\": \"{within}\"}"
+}
+
+// A rule, as it's written in rules.json. It's met by all the needs of any of `ways`.
+fn rule(name: Str, source: Str, aircraft: [Text], when: [Text], ways: List<List<Text>>) -> Text {
+  any_of = ways.map(needs => "\{\"all_of\": [{needs.join(", ")}]}").join(", ")
+  "\{\"name\": \"{name}\", \"source\": \"{source}\", \"aircraft\": {quoted(aircraft)}, "
+    + "\"when\": {quoted(when)}, \"any_of\": [{any_of}]}"
+}
+
+fn quoted(words: [Text]) -> Text { "[{words.map(word => "\"{word}\"").join(", ")}]" }
+
+fn night_landings_rule(within: Str) -> Text {
+  kinds: List<Text> = ["wheels", "skis"]
+  landings = need(3, "landing", within, at_night: true, on: kinds)
+  rule("Night landings", "FAA", kinds, ["passengers", "night"], [[landings]])
+}
+
+fn night_takeoffs_and_landings_rule() -> Text {
+  needs = ["takeoff", "landing"].map(activity => need(3, activity, "90 days", at_night: true))
+  rule("Night landings", "FAA", ["wheels"], ["passengers", "night"], [needs])
+}
+
+fn float_landings_rule(name: Str, source: Str, count: Int, within: Str) -> Text {
+  rule(name, source, ["floats"], ["passengers"], [[need(count, "landing", within, on: ["floats"])]])
+}
+
+fn write_rules(rules: List<Text>) {
+  write_file(
+    "me/rules.json",
+    `{"aircraft": ["wheels", "floats", "skis", "simulator"], `
+      + `"activities": ["takeoff", "landing", "approach", "hold", "check"], `
+      + "\"rules\": [{rules.join(", ")}]}",
+  )
+}
+
+fn write_logbook(rows: List<Text>) {
+  write_file("me/logbook.csv", "date,time,place,aircraft,activity,count\n{rows.join("\n")}")
+}
+
+// `when_and_where` is a row's date, time and place.
+fn takeoff_and_landing_rows(when_and_where: Str, count: Int) -> List<Text> {
+  ["takeoff", "landing"].map(activity => "{when_and_where},wheels,{activity},{count}")
+}
+
+fn write_trip(rows: List<Text>) {
+  write_file(
+    "trip.csv",
+    "aircraft,from,departs,to,arrives,passengers,instruments\n{rows.join("\n")}",
+  )
+}
+
+fn write_darkness(rows: List<Text>) {
+  write_file("me/darkness.csv", "place,date,begins,ends\n{rows.join("\n")}")
+}
+
+// It never gets dark at `place` from `first` through `last`.
+fn light_rows(place: Str, first: Str, last: Str) -> List<Text> {
+  samples.dates(first, last).days().map(day => "{place},{day},,")
+}
+
+// Leaves her with the example's darkness, less the rows that start with `prefix`.
+fn drop_darkness_rows(prefix: Str) {
+  rows = darkness_file.utf8_lossy().lines().filter(row => not row.starts_with(prefix))
+  write_file("me/darkness.csv", rows.join("\n"))
+}
+
+// Camp's nights on either side of the summer have 25 minutes on each side of midnight.
+fn write_camp_darkness() {
+  nights: List<Text> = [
+    "Camp,2027-02-24,2027-02-24 19:00,2027-02-25 05:00",
+    "Camp,2027-05-25,2027-05-25 23:35,2027-05-26 00:25",
+    "Camp,2027-07-18,2027-07-18 23:35,2027-07-19 00:25",
+  ]
+  write_darkness(nights + light_rows("Camp", "2027-05-26", "2027-07-17"))
+}
+
+// She has one rule, and the landings that meet it last through 3 July.
+fn write_pilot_current_at_night() {
+  landings = need(3, "landing", "90 days", at_night: true)
+  write_rules([rule("Night", "insurer", ["wheels"], ["night"], [[landings]])])
+  write_logbook(["2027-04-04,23:40,Bettles,wheels,landing,3"])
+}
+
+// She has one rule, and the landings that meet it last through 28 June.
+fn write_pilot_current_on_floats() {
+  write_rules([float_landings_rule("Water landings", "insurer", 5, "45 days")])
+  write_logbook(["2027-05-14,,,floats,landing,5"])
+}
+
+// The same landings meet both of her rules, through 31 May.
+fn write_pilot_with_two_float_rules() {
+  write_rules([
+    float_landings_rule("Seaplane landings", "FAA", 3, "30 days"),
+    float_landings_rule("Water landings", "insurer", 5, "30 days"),
+  ])
+  write_logbook(["2027-05-01,,Bettles,floats,landing,5"])
+}
+
 fn refusal(message: Str) -> CommandResult {
   CommandResult { exit_code: 2, stderr: "currency: {message}\n" }
 }
@@ -80,31 +188,13 @@ test "practice comes most urgent first, with the last nights that are dark enoug
   })
 }
 
-fn need(count: Int, activity: Str, within: Str, at_night: Bool = false) -> Text {
-  "\{\"count\": {count}, \"of\": [\"{activity}\"], \"on\": [\"wheels\"], "
-    + "\"at_night\": {at_night}, \"within\": \"{within}\"}"
-}
-
-// Leaves her with one rule, which is met by all the needs of any of `ways`.
-fn write_rule(name: Str, ways: List<List<Text>>) {
-  any_of = ways.map(needs => "\{\"all_of\": [{needs.join(", ")}]}").join(", ")
-  write_file(
-    "me/rules.json",
-    `{"aircraft": ["wheels"], "activities": ["landing", "check", "approach", "hold"], "rules": [`
-      + "\{\"name\": \"{name}\", \"source\": \"insurer\", \"aircraft\": [\"wheels\"], "
-      + "\"when\": [\"{name.lower_ascii()}\"], \"any_of\": [{any_of}]}]}",
-  )
-}
-
-fn write_logbook(rows: List<Text>) {
-  write_file("me/logbook.csv", "date,time,place,aircraft,activity,count\n{rows.join("\n")}")
-}
-
 test "a check that ends the rule in June doesn't make August's landings due then" with scenarios {
   with_example(() => {
-    write_rule("Night", [
-      [need(1, "check", "6 calendar months"), need(3, "landing", "90 days", at_night: true)],
-    ])
+    needs: List<Text> = [
+      need(1, "check", "6 calendar months"),
+      need(3, "landing", "90 days", at_night: true),
+    ]
+    write_rules([rule("Night", "insurer", ["wheels"], ["night"], [needs])])
     write_logbook(["2026-12-10,,,wheels,check,1", "2027-05-10,02:00,Bettles,wheels,landing,3"])
     expect run_command("me practice --today 2027-06-10 --through 2027-09-01 --at Bettles")
       == CommandResult {
@@ -125,7 +215,7 @@ test "a check that ends the rule in June doesn't make August's landings due then
 
 test "a lapse is warned of only for tasks that can't be flown by their own days" with scenarios {
   with_example(() => {
-    write_rule("Instruments", [
+    ways: List<List<Text>> = [
       [need(1, "check", "6 calendar months")],
       [need(6, "approach", "6 calendar months"), need(1, "hold", "60 days")],
       [
@@ -133,7 +223,8 @@ test "a lapse is warned of only for tasks that can't be flown by their own days"
         need(1, "hold", "45 days"),
         need(5, "approach", "6 calendar months"),
       ],
-    ])
+    ]
+    write_rules([rule("Instruments", "insurer", ["wheels"], ["instruments"], ways)])
     write_logbook([
       "2026-12-10,,,wheels,check,1",
       "2027-05-21,,,wheels,approach,4",
@@ -203,8 +294,7 @@ test "in midsummer, practice says when the darkness returns" with scenarios {
 
 test "practice says when the darkness may return sooner than its table shows" with scenarios {
   with_example(() => {
-    rows = darkness_file.utf8_lossy().lines().filter(row => not row.starts_with("Bettles,2027-07"))
-    write_file("me/darkness.csv", rows.join("\n"))
+    drop_darkness_rows("Bettles,2027-07")
     expect run_command("me practice --today 2027-06-15 --at Bettles").stdout.contains(
       "        The next with room for 3 is 2027-08-02 00:42 to 2027-08-02 03:44.\n"
         + "        There may be one sooner, on a date that's missing from its table.\n"
@@ -215,7 +305,7 @@ test "practice says when the darkness may return sooner than its table shows" wi
 test "practice says when the tables run out" with scenarios {
   with_example(() => {
     expect run_command("me practice --today 2027-09-01").stdout.contains("missing from its table")
-    write_file("me/darkness.csv", "place,date,begins,ends\n")
+    write_darkness([])
     expect run_command("me practice --today 2027-09-01").stdout.contains("no darkness tables")
   })
 }
@@ -238,10 +328,6 @@ test "practice refuses a date that's past, and a place with no table" with scena
     expect run_command("me practice --at Nome")
       == refusal("--at: there's no darkness table for Nome")
   })
-}
-
-fn write_trip(rows: Str) {
-  write_file("trip.csv", "aircraft,from,departs,to,arrives,passengers,instruments\n{rows}")
 }
 
 test "a trip that isn't covered exits with 1, and lists the practice for it" with scenarios {
@@ -274,7 +360,7 @@ test "a trip that isn't covered exits with 1, and lists the practice for it" wit
 
 test "a covered trip exits with 0, and says where it lacks a darkness table" with scenarios {
   with_example(() => {
-    write_trip("skis,Bettles,2027-05-20 09:00,Wild Lake,2027-05-20 09:40,yes,yes")
+    write_trip(["skis,Bettles,2027-05-20 09:00,Wild Lake,2027-05-20 09:40,yes,yes"])
     expect run_command("me trip trip.csv --today 2027-05-15") == CommandResult {
       stdout: """
         Leg 1: Bettles 2027-05-20 09:00 to Wild Lake 2027-05-20 09:40
@@ -335,9 +421,9 @@ test "even an honest remark of two lines is refused" with scenarios {
 
 test "a trip that's empty, or that no rule governs, is refused" with scenarios {
   with_example(() => {
-    write_trip("")
+    write_trip([])
     expect run_command("me trip trip.csv") == refusal("trip.csv: the trip has no legs")
-    write_trip("simulator,Bettles,2027-05-20 09:00,Bettles,2027-05-20 09:40,no,yes")
+    write_trip(["simulator,Bettles,2027-05-20 09:00,Bettles,2027-05-20 09:40,no,yes"])
     expect run_command("me trip trip.csv --today 2027-05-15")
       == refusal("trip.csv: no rule governs the aircraft of leg 1")
   })
@@ -345,10 +431,10 @@ test "a trip that's empty, or that no rule governs, is refused" with scenarios {
 
 test "no practice is offered that would expire during a long trip" with scenarios {
   with_example(() => {
-    write_trip(
-      "floats,Bettles,2027-07-01 09:00,Bettles,2027-07-01 10:00,yes,no\n"
-        + "floats,Bettles,2027-08-20 09:00,Bettles,2027-08-20 10:00,yes,no\n"
-    )
+    write_trip([
+      "floats,Bettles,2027-07-01 09:00,Bettles,2027-07-01 10:00,yes,no",
+      "floats,Bettles,2027-08-20 09:00,Bettles,2027-08-20 10:00,yes,no",
+    ])
     expect run_command("me trip trip.csv --today 2027-05-15").stdout.contains(
       "5 x landing on floats: there's no time before 2027-07-01 09:00 at which it would count"
     )
@@ -358,9 +444,10 @@ test "no practice is offered that would expire during a long trip" with scenario
 test "a trip's warning names the rule's last day, even if the task's need lasts longer"
     with scenarios {
   with_example(() => {
-    write_rule("Instruments", [[need(1, "check", "6 calendar months"), need(1, "hold", "60 days")]])
+    needs: List<Text> = [need(1, "check", "6 calendar months"), need(1, "hold", "60 days")]
+    write_rules([rule("Instruments", "insurer", ["wheels"], ["instruments"], [needs])])
     write_logbook(["2026-12-10,,,wheels,check,1", "2027-05-21,,,wheels,hold,1"])
-    write_trip("wheels,Bettles,2027-09-15 09:00,Bettles,2027-09-15 10:00,no,yes")
+    write_trip(["wheels,Bettles,2027-09-15 09:00,Bettles,2027-09-15 10:00,no,yes"])
     expect run_command("me trip trip.csv --today 2027-06-10").stdout.ends_with(
       "    1 x hold on wheels: from 2027-07-17 until 2027-09-15 09:00\n"
         + "    It may lapse in between, since what's flown by 2027-06-30 would be too old.\n"
@@ -369,11 +456,6 @@ test "a trip's warning names the rule's last day, even if the task's need lasts 
 }
 
 // The season's last night at Bettles is from 01:47 to 02:19 on 26 May, in the row for 25 May.
-fn write_night_pilot() {
-  write_rule("Night", [[need(3, "landing", "90 days", at_night: true)]])
-  write_logbook(["2027-04-04,23:40,Bettles,wheels,landing,3"])
-}
-
 fn summer_practice(when: Str) -> CommandResult {
   run_command("me practice {when} --through 2027-08-20 --at Bettles")
 }
@@ -395,7 +477,7 @@ const no_night: Text = "      Bettles has no night with enough darkness in that 
 
 test "this morning's darkness is offered for as long as what's left has room" with scenarios {
   with_example(() => {
-    write_night_pilot()
+    write_pilot_current_at_night()
     expect summer_practice("--today 2027-05-26 --now 00:30")
       == landings_with(last_night_from("01:47"))
     expect summer_practice("--today 2027-05-26 --now 01:48")
@@ -406,7 +488,7 @@ test "this morning's darkness is offered for as long as what's left has room" wi
 
 test "the time is the machine's, or noon if only the date is given" with scenarios {
   with_example(() => {
-    write_night_pilot()
+    write_pilot_current_at_night()
     scenarios.move_clock(
       (time.parse("2027-05-26T01:48:40Z") else panic("a bad time")) - Clock.now()
     )
@@ -414,10 +496,7 @@ test "the time is the machine's, or noon if only the date is given" with scenari
     expect summer_practice("--now 00:30") == landings_with(last_night_from("01:47"))
     expect summer_practice("--today 2027-05-26") == landings_with(no_night)
 
-    write_file(
-      "me/darkness.csv",
-      "place,date,begins,ends\nBettles,2027-05-26,2027-05-26 00:00,2027-05-26 24:00",
-    )
+    write_darkness(["Bettles,2027-05-26,2027-05-26 00:00,2027-05-26 24:00"])
     expect summer_practice("--today 2027-05-26").stdout
       .contains("2027-05-26 12:00 to 2027-05-27 00:00")
   })
@@ -425,10 +504,8 @@ test "the time is the machine's, or noon if only the date is given" with scenari
 
 test "before noon, she's warned if yesterday's row is missing" with scenarios {
   with_example(() => {
-    write_night_pilot()
-    rows =
-      darkness_file.utf8_lossy().lines().filter(row => not row.starts_with("Bettles,2027-05-25"))
-    write_file("me/darkness.csv", rows.join("\n"))
+    write_pilot_current_at_night()
+    drop_darkness_rows("Bettles,2027-05-25")
     for now in ["00:00", "00:30", "11:59"] {
       expect summer_practice("--today 2027-05-26 --now {now}")
         == landings_with("{no_night}        Some of those dates are missing from its table.\n")
@@ -442,8 +519,8 @@ test "before noon, she's warned if yesterday's row is missing" with scenarios {
 
 test "a trip's practice is offered what's left of this morning's darkness" with scenarios {
   with_example(() => {
-    write_night_pilot()
-    write_trip("wheels,Bettles,2027-07-17 02:00,Bettles,2027-07-17 02:20,yes,no")
+    write_pilot_current_at_night()
+    write_trip(["wheels,Bettles,2027-07-17 02:00,Bettles,2027-07-17 02:20,yes,no"])
     expect run_command("me trip trip.csv --today 2027-05-26 --now 01:48 --at Bettles")
       == CommandResult {
         exit_code: 1,
@@ -476,9 +553,9 @@ test "--now is refused unless it's from 00:00 through 23:59" with scenarios {
 
 test "the time doesn't change which entries count, or a trip's verdict" with scenarios {
   with_example(() => {
-    write_night_pilot()
+    write_pilot_current_at_night()
     write_logbook(["2027-05-26,01:50,Bettles,wheels,landing,3"])
-    write_trip("wheels,Bettles,2027-05-26 02:00,Bettles,2027-05-26 02:10,yes,no")
+    write_trip(["wheels,Bettles,2027-05-26 02:00,Bettles,2027-05-26 02:10,yes,no"])
     for command in ["calendar", "trip trip.csv"] {
       at_noon = run_command("me {command} --today 2027-05-26")
       expect at_noon.exit_code == 0
@@ -512,7 +589,7 @@ test "a trip with no header is told of a column, though its cells repeat" with s
 
 test "blank rows above a header are skipped" with scenarios {
   with_example(() => {
-    write_water_landings()
+    write_pilot_current_on_floats()
     write_file(
       "me/logbook.csv",
       ",,,,,\ndate,time,place,aircraft,activity,count\n2027-05-14,,Fairbanks,floats,landing,5\n",
@@ -532,63 +609,15 @@ test "blank rows above a header are skipped" with scenarios {
 test "a file that's missing or wrong is named" with scenarios {
   with_example(() => {
     expect run_command("you calendar") == refusal("you/rules.json: no such file or folder")
-    write_file("me/darkness.csv", "place,date,begins,ends\n,2027-05-20,,\n")
+    write_darkness([",2027-05-20,,"])
     expect run_command("me calendar")
       == refusal("me/darkness.csv: place: can't be blank, on line 2")
   })
 }
 
-fn keep_only_bettles() {
-  rows =
-    darkness_file.utf8_lossy().lines().filter(row => not row.starts_with("Fairbanks")).join("\n")
-  write_file("me/darkness.csv", rows)
-}
-
-// `governed` and `when` are JSON lists.
-fn rule_text(name: Str, source: Str, governed: Str, when: Str, ways: List<List<Text>>) -> Text {
-  any_of = ways.map(needs => "\{\"all_of\": [{needs.join(", ")}]}").join(", ")
-  "\{\"name\": \"{name}\", \"source\": \"{source}\", \"aircraft\": {governed}, "
-    + "\"when\": {when}, \"any_of\": [{any_of}]}"
-}
-
-fn on_kinds(kinds: Str, need_on_wheels: Str) -> Text { need_on_wheels.replace(`["wheels"]`, kinds) }
-
-fn write_rules(rules: List<Text>) {
-  write_file(
-    "me/rules.json",
-    `{"aircraft": ["wheels", "floats", "skis", "simulator"], `
-      + `"activities": ["takeoff", "landing", "approach", "check"], `
-      + "\"rules\": [{rules.join(", ")}]}",
-  )
-}
-
-fn write_seaplane_pilot() {
-  write_rules(
-    [("Seaplane landings", "FAA", 3), ("Water landings", "insurer", 5)].map(
-      ((name, source, count)) => {
-        landings = on_kinds(`["floats"]`, need(count, "landing", "30 days"))
-        rule_text(name, source, `["floats"]`, `["passengers"]`, [[landings]])
-      }
-    )
-  )
-  write_logbook(["2027-05-01,,Bettles,floats,landing,5"])
-}
-
-fn write_night_landings(within: Str) {
-  kinds = `["wheels", "skis"]`
-  landings = on_kinds(kinds, need(3, "landing", within, at_night: true))
-  write_rules([rule_text("Night landings", "FAA", kinds, `["passengers", "night"]`, [[landings]])])
-}
-
-// After `rows`, it never gets dark at `place` from `first_light` through 2 June.
-fn write_early_summer(rows: List<Text>, place: Str, first_light: Str) {
-  light = samples.dates(first_light, "2027-06-02").days().map(day => "{place},{day},,")
-  write_file("me/darkness.csv", "place,date,begins,ends\n{(rows + light).join("\n")}")
-}
-
 test "a plan chains the last night of spring to one in August" with scenarios {
   with_example(() => {
-    keep_only_bettles()
+    drop_darkness_rows("Fairbanks")
     command = "me plan --through 2027-09-30 --today 2027-05-15 "
       + "--at Bettles --for wheels,passengers,night --for floats,passengers"
     expect run_command(command) == CommandResult {
@@ -612,7 +641,7 @@ test "a plan chains the last night of spring to one in August" with scenarios {
 
 test "being away leaves gaps, which come by rule and exit with 1" with scenarios {
   with_example(() => {
-    keep_only_bettles()
+    drop_darkness_rows("Fairbanks")
     command = "me plan --through 2027-08-20 --today 2027-05-15 "
       + "--for wheels,passengers,night,instruments --away 2027-05-15..2027-06-01"
     expect run_command(command) == CommandResult {
@@ -632,7 +661,7 @@ test "being away leaves gaps, which come by rule and exit with 1" with scenarios
 
 test "two rules share a line, which comes before she leaves" with scenarios {
   with_example(() => {
-    write_seaplane_pilot()
+    write_pilot_with_two_float_rules()
     command = "me plan --through 2027-07-10 --today 2027-05-15 "
       + "--away 2027-05-30..2027-05-31 --away 2027-07-01..2027-07-01"
     expect run_command(command) == CommandResult {
@@ -649,7 +678,7 @@ test "two rules share a line, which comes before she leaves" with scenarios {
 
 test "a short night gets just what's missing" with scenarios {
   with_example(() => {
-    write_night_landings("90 days")
+    write_rules([night_landings_rule("90 days")])
     write_logbook([
       "2027-03-01,22:00,Bettles,skis,landing,1", "2027-04-20,01:00,Bettles,skis,landing,2",
     ])
@@ -658,7 +687,7 @@ test "a short night gets just what's missing" with scenarios {
       "Bettles,2027-04-19,2027-04-19 23:30,2027-04-20 04:30",
       "Bettles,2027-05-26,2027-05-27 01:53,2027-05-27 02:13",
     ]
-    write_early_summer(rows, "Bettles", "2027-05-27")
+    write_darkness(rows + light_rows("Bettles", "2027-05-27", "2027-06-02"))
     expect run_command("me plan --through 2027-06-02 --today 2027-05-26") == CommandResult {
       stdout: """
         Plan from 2027-05-26 through 2027-06-02
@@ -672,7 +701,7 @@ test "a short night gets just what's missing" with scenarios {
 
 test "a night line may start now or at midnight, at the first place named" with scenarios {
   with_example(() => {
-    write_night_landings("1 days")
+    write_rules([night_landings_rule("1 days")])
     write_logbook([])
     rows: List<Text> = [
       "Bettles,2027-05-19,2027-05-19 23:20,2027-05-20 00:55",
@@ -680,7 +709,7 @@ test "a night line may start now or at midnight, at the first place named" with 
       "Coldfoot,2027-05-19,2027-05-19 23:20,2027-05-20 00:55",
       "Coldfoot,2027-05-20,2027-05-20 23:30,2027-05-21 00:45",
     ]
-    write_early_summer(rows, "Coldfoot", "2027-05-21")
+    write_darkness(rows + light_rows("Coldfoot", "2027-05-21", "2027-06-02"))
     command = "me plan --through 2027-06-02 --today 2027-05-20 "
       + "--now 00:10 --for skis,night,passengers --at Coldfoot --at Bettles"
     expect run_command(command) == CommandResult {
@@ -701,11 +730,11 @@ test "with no darkness tables, a plan uses the way that needs none" with scenari
   with_example(() => {
     ways: List<List<Text>> = [
       [need(2, "approach", "90 days"), need(3, "landing", "90 days", at_night: true)],
-      [on_kinds(`["simulator", "wheels"]`, need(1, "check", "1 calendar months"))],
+      [need(1, "check", "1 calendar months", on: ["simulator", "wheels"])],
     ]
-    write_rules([rule_text("Night proficiency", "insurer", `["wheels"]`, `["night"]`, ways)])
+    write_rules([rule("Night proficiency", "insurer", ["wheels"], ["night"], ways)])
     write_logbook([])
-    write_file("me/darkness.csv", "place,date,begins,ends\n")
+    write_darkness([])
     expect run_command("me plan --through 2027-08-01 --today 2027-05-15") == CommandResult {
       stdout: """
         Plan from 2027-05-15 through 2027-08-01
@@ -722,7 +751,7 @@ test "with no darkness tables, a plan uses the way that needs none" with scenari
 
 test "a plan may need no flying" with scenarios {
   with_example(() => {
-    write_seaplane_pilot()
+    write_pilot_with_two_float_rules()
     expect run_command("me plan --through 2027-05-31 --today 2027-05-15") == CommandResult {
       stdout: """
         Plan from 2027-05-15 through 2027-05-31
@@ -736,7 +765,7 @@ test "a plan may need no flying" with scenarios {
 
 test "a plan is refused for a kind with no rules, or a date out of range" with scenarios {
   with_example(() => {
-    write_seaplane_pilot()
+    write_pilot_with_two_float_rules()
     expect run_command("me plan --through 2027-07-10 --today 2027-05-15 --for simulator,passengers")
       == refusal("no rule governs the aircraft simulator")
     expect run_command("me plan --through 2027-05-14 --today 2027-05-15")
@@ -762,17 +791,9 @@ test "a plan's option that's missing or malformed is named" with scenarios {
   })
 }
 
-fn write_water_landings() {
-  landings = on_kinds(`["floats"]`, need(5, "landing", "45 days"))
-  write_rules([
-    rule_text("Water landings", "insurer", `["floats"]`, `["passengers"]`, [[landings]]),
-  ])
-  write_logbook(["2027-05-14,,,floats,landing,5"])
-}
-
 test "spare days date each line earlier, and may mean more outings" with scenarios {
   with_example(() => {
-    write_water_landings()
+    write_pilot_current_on_floats()
     command = "me plan --today 2027-05-15 --through 2027-09-26"
     expect run_command("{command} --spare 5") == CommandResult {
       stdout: """
@@ -802,9 +823,7 @@ test "spare days date each line earlier, and may mean more outings" with scenari
 test "thirty spare days may stay within a calendar month" with scenarios {
   with_example(() => {
     approaches = need(6, "approach", "6 calendar months")
-    write_rules([
-      rule_text("Approaches", "insurer", `["wheels"]`, `["instruments"]`, [[approaches]]),
-    ])
+    write_rules([rule("Approaches", "insurer", ["wheels"], ["instruments"], [[approaches]])])
     write_logbook(["2027-01-14,,,wheels,approach,6"])
     expect run_command("me plan --today 2027-05-15 --through 2028-02-01 --spare 30")
       == CommandResult {
@@ -821,7 +840,7 @@ test "thirty spare days may stay within a calendar month" with scenarios {
 
 test "a night line takes the last start on its earlier date" with scenarios {
   with_example(() => {
-    keep_only_bettles()
+    drop_darkness_rows("Fairbanks")
     command = "me plan --today 2027-05-15 --through 2027-08-31 --spare 3 "
       + "--for wheels,passengers,night --at Bettles"
     expect run_command(command) == CommandResult {
@@ -840,10 +859,10 @@ test "a night line takes the last start on its earlier date" with scenarios {
 
 test "a line doesn't move to a date that's too old for its failing day" with scenarios {
   with_example(() => {
-    on_floats = on_kinds(`["floats"]`, need(1, "landing", "9 days"))
+    on_floats = need(1, "landing", "9 days", on: ["floats"])
     write_rules([
-      rule_text("Ten days", "insurer", `["wheels"]`, "[]", [[need(1, "landing", "10 days")]]),
-      rule_text("Nine days", "insurer", `["floats"]`, "[]", [[on_floats]]),
+      rule("Ten days", "insurer", ["wheels"], [], [[need(1, "landing", "10 days")]]),
+      rule("Nine days", "insurer", ["floats"], [], [[on_floats]]),
     ])
     write_logbook(["2027-05-15,,,wheels,landing,1", "2027-05-15,,,floats,landing,1"])
     expect run_command("me plan --today 2027-05-15 --through 2027-05-26 --spare 9")
@@ -862,8 +881,8 @@ test "a line doesn't move to a date that's too old for its failing day" with sce
 test "the last night of spring is still used, once the line that moved from it is too old"
     with scenarios {
   with_example(() => {
-    keep_only_bettles()
-    write_night_landings("45 days")
+    drop_darkness_rows("Fairbanks")
+    write_rules([night_landings_rule("45 days")])
     write_logbook(["2027-04-21,00:30,Bettles,wheels,landing,3"])
     expect run_command("me plan --today 2027-05-15 --through 2027-07-12 --spare 3")
       == CommandResult {
@@ -881,7 +900,7 @@ test "the last night of spring is still used, once the line that moved from it i
 
 test "spare days put no line in the past or on a day away" with scenarios {
   with_example(() => {
-    write_water_landings()
+    write_pilot_current_on_floats()
     for (options, expected) in [
       ("--today 2027-06-23", "2027-06-23"),
       ("--today 2027-06-24", "2027-06-24"),
@@ -910,7 +929,7 @@ test "spare days that aren't a whole number from 0 through 30 are refused" with 
 test "on short nights, a line that moves may leave a gap, which is shown" with scenarios {
   with_example(() => {
     landings = need(2, "landing", "30 days", at_night: true)
-    write_rules([rule_text("Night landings", "FAA", `["wheels"]`, `["night"]`, [[landings]])])
+    write_rules([rule("Night landings", "FAA", ["wheels"], ["night"], [[landings]])])
     write_logbook([
       "2027-04-10,01:00,Nome,wheels,landing,1", "2027-05-05,01:00,Nome,wheels,landing,1",
     ])
@@ -919,7 +938,7 @@ test "on short nights, a line that moves may leave a gap, which is shown" with s
     rows = ["04-10", "05-05", "05-10", "05-30"].map(
       day => "Nome,2027-{day},2027-{day} 01:00,2027-{day} 01:11"
     )
-    write_file("me/darkness.csv", "place,date,begins,ends\n{rows.join("\n")}")
+    write_darkness(rows)
     command = "me plan --today 2027-05-05 --now 00:00 --through 2027-06-09"
     expect run_command(command).exit_code == 0
     expect run_command("{command} --spare 5") == CommandResult {
@@ -935,34 +954,11 @@ test "on short nights, a line that moves may leave a gap, which is shown" with s
   })
 }
 
-fn write_night_circuits() {
-  needs = ["takeoff", "landing"].map(activity => need(3, activity, "90 days", at_night: true))
-  write_rules([
-    rule_text("Night landings", "FAA", `["wheels"]`, `["passengers", "night"]`, [needs]),
-  ])
-}
-
-// `when_and_where` is a row's date, time and place.
-fn circuit_rows(when_and_where: Str, count: Int) -> List<Text> {
-  ["takeoff", "landing"].map(activity => "{when_and_where},wheels,{activity},{count}")
-}
-
-// The nights on either side of the summer have 25 minutes on each side of midnight.
-fn write_camp() {
-  rows: List<Text> = [
-    "Camp,2027-02-24,2027-02-24 19:00,2027-02-25 05:00",
-    "Camp,2027-05-25,2027-05-25 23:35,2027-05-26 00:25",
-    "Camp,2027-07-18,2027-07-18 23:35,2027-07-19 00:25",
-  ]
-  light = samples.dates("2027-05-26", "2027-07-17").days().map(day => "Camp,{day},,")
-  write_file("me/darkness.csv", "place,date,begins,ends\n{(rows + light).join("\n")}")
-}
-
 test "the next night may span the midnight at which a task is due" with scenarios {
   with_example(() => {
-    write_night_circuits()
-    write_camp()
-    write_logbook(circuit_rows("2027-02-24,22:00,Camp", 3))
+    write_rules([night_takeoffs_and_landings_rule()])
+    write_camp_darkness()
+    write_logbook(takeoff_and_landing_rows("2027-02-24,22:00,Camp", 3))
     expect run_command("me practice --today 2027-05-25") == CommandResult {
       stdout: """
         Night landings (FAA): current through 2027-05-25
@@ -979,8 +975,8 @@ test "the next night may span the midnight at which a task is due" with scenario
 
 test "the next night may be what's left of this one" with scenarios {
   with_example(() => {
-    write_night_circuits()
-    write_camp()
+    write_rules([night_takeoffs_and_landings_rule()])
+    write_camp_darkness()
     write_logbook([])
     expect run_command("me practice --today 2027-05-25 --now 23:50 --circuit 5") == CommandResult {
       stdout: """
@@ -998,10 +994,10 @@ test "the next night may be what's left of this one" with scenarios {
 
 test "the next night may span a trip's departure" with scenarios {
   with_example(() => {
-    write_night_circuits()
-    write_camp()
+    write_rules([night_takeoffs_and_landings_rule()])
+    write_camp_darkness()
     write_logbook([])
-    write_trip("wheels,Camp,2027-05-25 23:55,Camp,2027-05-25 23:59,yes,no")
+    write_trip(["wheels,Camp,2027-05-25 23:55,Camp,2027-05-25 23:59,yes,no"])
     reply = run_command("me trip trip.csv --today 2027-05-25")
     expect reply.exit_code == 1
     expect reply.stdout.ends_with(" room for 3 is 2027-05-25 23:35 to 2027-05-26 00:25.\n")
@@ -1010,8 +1006,10 @@ test "the next night may span a trip's departure" with scenarios {
 
 test "a last night says how long it's enough, if her other landings lapse first" with scenarios {
   with_example(() => {
-    write_night_circuits()
-    write_logbook([4, 5, 6].flat_map(day => circuit_rows("2027-04-0{day},23:30,Bettles", 1)))
+    write_rules([night_takeoffs_and_landings_rule()])
+    write_logbook(
+      [4, 5, 6].flat_map(day => takeoff_and_landing_rows("2027-04-0{day},23:30,Bettles", 1))
+    )
     expect run_command("me practice --today 2027-05-15 --at Bettles") == CommandResult {
       stdout: """
         Night landings (FAA): current through 2027-07-03
@@ -1030,11 +1028,11 @@ test "a last night says how long it's enough, if her other landings lapse first"
 
 test "tasks whose nights are enough through different dates don't share a list" with scenarios {
   with_example(() => {
-    write_night_circuits()
+    write_rules([night_takeoffs_and_landings_rule()])
     write_logbook([
       "2027-04-04,23:30,Bettles,wheels,takeoff,2", "2027-04-06,23:30,Bettles,wheels,landing,2",
     ])
-    write_trip("wheels,Bettles,2027-05-28 02:00,Bettles,2027-05-28 02:05,yes,no")
+    write_trip(["wheels,Bettles,2027-05-28 02:00,Bettles,2027-05-28 02:05,yes,no"])
     expect run_command("me trip trip.csv --today 2027-05-26 --at Bettles").stdout.ends_with("""
       To meet it on 2027-05-28:
           1 x takeoff at night on wheels: from 2027-05-26 until 2027-05-28 02:00
@@ -1050,7 +1048,7 @@ test "tasks whose nights are enough through different dates don't share a list" 
 
 test "a line that can't have all its spare days gets as many as it can" with scenarios {
   with_example(() => {
-    write_water_landings()
+    write_pilot_current_on_floats()
     command =
       "me plan --today 2027-06-24 --through 2027-08-15 --spare 5 " + "--away 2027-08-01..2027-08-04"
     expect run_command(command) == CommandResult {
@@ -1067,9 +1065,9 @@ test "a line that can't have all its spare days gets as many as it can" with sce
 
 test "a night line moves to the first night that hasn't gone" with scenarios {
   with_example(() => {
-    keep_only_bettles()
-    write_night_circuits()
-    write_logbook(circuit_rows("2027-04-04,23:30,Bettles", 3))
+    drop_darkness_rows("Fairbanks")
+    write_rules([night_takeoffs_and_landings_rule()])
+    write_logbook(takeoff_and_landing_rows("2027-04-04,23:30,Bettles", 3))
     expect run_command("me plan --today 2027-05-15 --through 2027-07-10 --spare 12")
       == CommandResult {
         stdout: """
