@@ -3,7 +3,8 @@
 // plan_command.tests.
 import server/scenarios { CommandResult, run_command, write_file }
 import ./pilot_files {
-  darkness_file, logbook_file, trip_file, write_darkness, write_pilot_current_on_floats,
+  check_and_hold_rule, darkness_file, float_landings_rule, logbook_file, need, night_landings_rule,
+  rule, trip_file, write_darkness, write_logbook, write_pilot_current_on_floats, write_rules,
 }
 import ./samples { rules_file }
 
@@ -67,6 +68,41 @@ test "the calendar says when entries are dated after today" with scenarios {
   })
 }
 
+test "the calendar tells current from lapsed and never held, and lists what it left out"
+    with scenarios {
+  with_example(() => {
+    review = need(1, "flight review", "24 calendar months")
+    write_rules([
+      rule("Flight review", "FAA", ["wheels", "floats"], [], [[review]]),
+      night_landings_rule("90 days", on: ["wheels"]),
+      float_landings_rule("Water landings", "insurer", 5, "45 days"),
+      check_and_hold_rule(),
+    ])
+    write_logbook([
+      "2025-09-18,,,wheels,flight review,1",
+      "2027-03-01,,,floats,landing,5",
+      "2027-04-04,22:15,Bettles,wheels,landing,3",
+      "2027-05-01,01:00,Wild Lake,wheels,landing,3",
+      "2027-05-16,,,floats,landing,5",
+    ])
+    write_darkness(["Bettles,2027-04-04,2027-04-04 22:15,2027-04-05 06:01"])
+    expect run_command("me calendar --today 2027-05-15") == CommandResult {
+      stdout: """
+        Privilege                        On 2027-05-15               Held back by
+        wheels                           current through 2027-09-30  Flight review (FAA)
+        wheels with passengers at night  current through 2027-07-03  Night landings (FAA)
+        wheels on instruments            NEVER HELD                  Instruments (insurer)
+        floats                           current through 2027-09-30  Flight review (FAA)
+        floats with passengers           LAPSED after 2027-04-15     Water landings (insurer)
+
+        Not counted: 1 entry dated after today.
+        Not counted as night: 1 entry with a time but no darkness table (latest: 2027-05-01 Wild Lake).
+
+        """,
+    }
+  })
+}
+
 // The files.
 
 test "a file that's missing or wrong is named" with scenarios {
@@ -111,6 +147,18 @@ test "blank rows above a header are skipped" with scenarios {
 
         """,
     }
+  })
+}
+
+test "an error's line number counts the blank rows that were skipped" with scenarios {
+  with_example(() => {
+    write_file(
+      "me/darkness.csv",
+      ",,,,,,\n\nplace,date,begins,ends\nBettles,2027-04-04,2027-04-04 22:15,2027-04-05 06:01\n"
+        + ",,,\nBettles,2027-04-04,,\n",
+    )
+    expect run_command("me calendar --today 2027-05-15")
+      == refusal("me/darkness.csv: this place already has a row for that date, on line 6")
   })
 }
 

@@ -33,10 +33,9 @@ pub fn rule(
 
 fn quoted(words: [Text]) -> Text { "[{words.map(word => "\"{word}\"").join(", ")}]" }
 
-pub fn night_landings_rule(within: Str) -> Text {
-  kinds: List<Text> = ["wheels", "skis"]
-  landings = need(3, "landing", within, at_night: true, on: kinds)
-  rule("Night landings", "FAA", kinds, ["passengers", "night"], [[landings]])
+pub fn night_landings_rule(within: Str, on: [Text] = ["wheels", "skis"]) -> Text {
+  landings = need(3, "landing", within, at_night: true, on: on)
+  rule("Night landings", "FAA", on, ["passengers", "night"], [[landings]])
 }
 
 pub fn night_takeoffs_and_landings_rule() -> Text {
@@ -44,15 +43,20 @@ pub fn night_takeoffs_and_landings_rule() -> Text {
   rule("Night landings", "FAA", ["wheels"], ["passengers", "night"], [needs])
 }
 
-fn float_landings_rule(name: Str, source: Str, count: Int, within: Str) -> Text {
+pub fn float_landings_rule(name: Str, source: Str, count: Int, within: Str) -> Text {
   rule(name, source, ["floats"], ["passengers"], [[need(count, "landing", within, on: ["floats"])]])
+}
+
+pub fn check_and_hold_rule() -> Text {
+  needs: List<Text> = [need(1, "check", "6 calendar months"), need(1, "hold", "60 days")]
+  rule("Instruments", "insurer", ["wheels"], ["instruments"], [needs])
 }
 
 pub fn write_rules(rules: List<Text>) {
   write_file(
     "me/rules.json",
     `{"aircraft": ["wheels", "floats", "skis", "simulator"], `
-      + `"activities": ["takeoff", "landing", "approach", "hold", "check"], `
+      + `"activities": ["takeoff", "landing", "approach", "hold", "check", "flight review"], `
       + "\"rules\": [{rules.join(", ")}]}",
   )
 }

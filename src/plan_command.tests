@@ -134,6 +134,30 @@ test "a night line may start now or at midnight, at the first place named" with 
   })
 }
 
+test "before noon, a plan names yesterday's row if it's missing" with scenarios {
+  with_example(() => {
+    write_rules([night_landings_rule("90 days", on: ["wheels"])])
+    write_logbook(["2027-04-04,22:15,Bettles,wheels,landing,3"])
+    write_darkness([
+      "Bettles,2027-04-04,2027-04-04 22:15,2027-04-05 06:01",
+      "Bettles,2027-07-15,,",
+      "Bettles,2027-07-17,2027-07-18 02:00,2027-07-18 02:30",
+      "Bettles,2027-07-18,2027-07-19 01:50,2027-07-19 02:21",
+    ])
+    expect run_command("me plan --today 2027-07-15 --now 11:59 --through 2027-07-19")
+      == CommandResult {
+        exit_code: 1,
+        stdout: """
+          Plan from 2027-07-15 through 2027-07-19
+          2027-07-19 01:50 at Bettles: 3 x landing on wheels
+          GAP from 2027-07-15 through 2027-07-18: Night landings (FAA)
+          The first date missing from the table for Bettles is 2027-07-14.
+
+          """,
+      }
+  })
+}
+
 test "with no darkness tables, a plan uses the way that needs none" with scenarios {
   with_example(() => {
     ways: List<List<Text>> = [

@@ -3,8 +3,9 @@ import time
 import server/scenarios { CommandResult, run_command, write_file }
 import ./main { refusal, with_example }
 import ./pilot_files {
-  drop_darkness_rows, need, night_takeoffs_and_landings_rule, rule, takeoff_and_landing_rows,
-  write_camp_darkness, write_darkness, write_logbook, write_pilot_current_at_night, write_rules,
+  drop_darkness_rows, float_landings_rule, need, night_landings_rule,
+  night_takeoffs_and_landings_rule, rule, takeoff_and_landing_rows, write_camp_darkness,
+  write_darkness, write_logbook, write_pilot_current_at_night, write_rules,
 }
 import ./samples { rules_file }
 
@@ -61,6 +62,23 @@ test "practice says when none is needed" with scenarios {
     )
     expect run_command("me practice --today 2027-05-15 --through 2027-05-31")
       == CommandResult { stdout: "No practice is needed.\n" }
+  })
+}
+
+test "no practice is needed through a rule's last day" with scenarios {
+  with_example(() => {
+    write_rules([
+      night_landings_rule("90 days", on: ["wheels"]),
+      float_landings_rule("Water landings", "insurer", 5, "45 days"),
+    ])
+    write_logbook(["2027-04-04,22:15,Bettles,wheels,landing,3", "2027-05-14,,,floats,landing,5"])
+    write_darkness(["Bettles,2027-04-04,2027-04-04 22:15,2027-04-05 06:01"])
+    expect run_command("me practice --today 2027-05-15 --through 2027-06-28") == CommandResult {
+      stdout: """
+        No practice is needed.
+
+        """,
+    }
   })
 }
 
@@ -248,6 +266,31 @@ test "practice says when the darkness may return sooner than its table shows" wi
       "        The next with room for 3 is 2027-08-02 00:42 to 2027-08-02 03:44.\n"
         + "        There may be one sooner, on a date that's missing from its table.\n"
     )
+  })
+}
+
+test "a row that's missing after the task's dates casts doubt only on the next night"
+    with scenarios {
+  with_example(() => {
+    write_rules([night_landings_rule("90 days", on: ["wheels"])])
+    write_logbook(["2027-04-04,22:15,Bettles,wheels,landing,3"])
+    write_darkness([
+      "Bettles,2027-04-04,2027-04-04 22:15,2027-04-05 06:01",
+      "Bettles,2027-07-15,,",
+      "Bettles,2027-07-17,2027-07-18 02:00,2027-07-18 02:30",
+      "Bettles,2027-07-18,2027-07-19 01:50,2027-07-19 02:21",
+    ])
+    expect run_command("me practice --today 2027-07-15") == CommandResult {
+      stdout: """
+        Night landings (FAA): LAPSED after 2027-07-03
+          To meet it on 2027-07-15:
+            3 x landing at night on wheels: on 2027-07-15
+              Bettles has no night with enough darkness in that time.
+                The next with room for 3 is 2027-07-19 01:50 to 2027-07-19 02:21.
+                There may be one sooner, on a date that's missing from its table.
+
+        """,
+    }
   })
 }
 

@@ -2,8 +2,9 @@
 import server/scenarios { CommandResult, run_command }
 import ./main { refusal, with_example }
 import ./pilot_files {
-  need, night_takeoffs_and_landings_rule, rule, write_camp_darkness, write_logbook,
-  write_pilot_current_at_night, write_rules, write_trip,
+  check_and_hold_rule, night_landings_rule, night_takeoffs_and_landings_rule, write_camp_darkness,
+  write_darkness, write_logbook, write_pilot_current_at_night, write_pilot_current_on_floats,
+  write_rules, write_trip,
 }
 
 // The verdict.
@@ -55,6 +56,36 @@ test "a covered trip exits with 0, and says where it lacks a darkness table" wit
   })
 }
 
+test "a night rule covers a leg on its last day, and doesn't apply by day after that"
+    with scenarios {
+  with_example(() => {
+    write_rules([night_landings_rule("90 days", on: ["wheels"])])
+    write_logbook(["2027-04-04,22:15,Bettles,wheels,landing,3"])
+    write_darkness([
+      "Bettles,2027-04-04,2027-04-04 22:15,2027-04-05 06:01",
+      "Bettles,2027-07-02,,",
+      "Bettles,2027-07-03,,",
+      "Bettles,2027-07-04,,",
+    ])
+    write_trip([
+      "wheels,Bettles,2027-07-03 23:00,Wild Lake,2027-07-03 23:59,yes,no",
+      "wheels,Bettles,2027-07-04 09:00,Bettles,2027-07-04 10:00,yes,no",
+    ])
+    expect run_command("me trip trip.csv --today 2027-05-15") == CommandResult {
+      stdout: """
+        Leg 1: Bettles 2027-07-03 23:00 to Wild Lake 2027-07-03 23:59
+          wheels with passengers at night: covered
+          It's judged as night, since a darkness table lacks its date or the day before.
+        Leg 2: Bettles 2027-07-04 09:00 to Bettles 2027-07-04 10:00
+          wheels with passengers: covered
+
+        The trip is covered.
+
+        """,
+    }
+  })
+}
+
 test "a trip that's empty, or that no rule governs, is refused" with scenarios {
   with_example(() => {
     write_trip([])
@@ -84,27 +115,60 @@ test "the time doesn't change which entries count, or a trip's verdict" with sce
 
 test "no practice is offered that would expire during a long trip" with scenarios {
   with_example(() => {
+    write_pilot_current_on_floats()
     write_trip([
       "floats,Bettles,2027-07-01 09:00,Bettles,2027-07-01 10:00,yes,no",
       "floats,Bettles,2027-08-20 09:00,Bettles,2027-08-20 10:00,yes,no",
     ])
-    expect run_command("me trip trip.csv --today 2027-05-15").stdout.contains(
-      "5 x landing on floats: there's no time before 2027-07-01 09:00 at which it would count"
-    )
+    expect run_command("me trip trip.csv --today 2027-05-15") == CommandResult {
+      exit_code: 1,
+      stdout: """
+        Leg 1: Bettles 2027-07-01 09:00 to Bettles 2027-07-01 10:00
+          floats with passengers: NOT COVERED
+          Water landings (insurer): current through 2027-06-28
+        Leg 2: Bettles 2027-08-20 09:00 to Bettles 2027-08-20 10:00
+          floats with passengers: NOT COVERED
+          Water landings (insurer): current through 2027-06-28
+
+        The trip is NOT COVERED. It needs this practice:
+
+        Water landings (insurer): current through 2027-06-28
+          To meet it on 2027-08-20:
+            5 x landing on floats: there's no time before 2027-07-01 09:00 at which it would count
+            It may lapse in between, since what's flown by 2027-06-28 would be too old.
+
+        """,
+    }
   })
 }
 
 test "a trip's warning names the rule's last day, even if the task's need lasts longer"
     with scenarios {
   with_example(() => {
-    needs: List<Text> = [need(1, "check", "6 calendar months"), need(1, "hold", "60 days")]
-    write_rules([rule("Instruments", "insurer", ["wheels"], ["instruments"], [needs])])
+    write_rules([check_and_hold_rule()])
     write_logbook(["2026-12-10,,,wheels,check,1", "2027-05-21,,,wheels,hold,1"])
+    write_darkness([
+      "Bettles,2027-09-14,2027-09-14 21:45,2027-09-15 06:20",
+      "Bettles,2027-09-15,2027-09-15 21:41,2027-09-16 06:23",
+    ])
     write_trip(["wheels,Bettles,2027-09-15 09:00,Bettles,2027-09-15 10:00,no,yes"])
-    expect run_command("me trip trip.csv --today 2027-06-10").stdout.ends_with(
-      "    1 x hold on wheels: from 2027-07-17 until 2027-09-15 09:00\n"
-        + "    It may lapse in between, since what's flown by 2027-06-30 would be too old.\n"
-    )
+    expect run_command("me trip trip.csv --today 2027-06-10") == CommandResult {
+      exit_code: 1,
+      stdout: """
+        Leg 1: Bettles 2027-09-15 09:00 to Bettles 2027-09-15 10:00
+          wheels on instruments: NOT COVERED
+          Instruments (insurer): current through 2027-06-30
+
+        The trip is NOT COVERED. It needs this practice:
+
+        Instruments (insurer): current through 2027-06-30
+          To meet it on 2027-09-15:
+            1 x check on wheels: from 2027-06-10 until 2027-09-15 09:00
+            1 x hold on wheels: from 2027-07-17 until 2027-09-15 09:00
+            It may lapse in between, since what's flown by 2027-06-30 would be too old.
+
+        """,
+    }
   })
 }
 
