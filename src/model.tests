@@ -89,12 +89,12 @@ fn draw_law(edit rng: Rng, name: Str) -> Law {
 }
 
 fn draw_rows(edit rng: Rng) -> List<Row> {
-  has_gaps = rng.below(2) == 0
+  lacks_rows = rng.below(2) == 0
   var rows = List<Row>()
   for place in places {
     summer = rng.below(days)
     for day in -1..days {
-      if has_gaps and rng.below(12) == 0 { continue }
+      if lacks_rows and rng.below(12) == 0 { continue }
 
       // A few rows give the small hours under their own date, and a few run past the next noon.
       hour = if rng.below(5) == 0 { pick(edit rng, [1, 33]) } else { 17 + rng.below(10) }

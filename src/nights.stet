@@ -17,14 +17,16 @@ pub type CircuitMinutes = Int where it >= 1
 pub data Outlook {
   // Each stretch of darkness in which the task can be flown, earliest first.
   chances: List<Window>,
-  // The first with room for the whole need, since more may expire after the deadline. If there are
-  // no chances, it may begin before the deadline. Otherwise it's the first from the deadline on.
+  // The first night with room for the whole need, since more may expire after the deadline. If
+  // there are no chances, it may begin before the deadline. Otherwise it's the first from the
+  // deadline on.
   next: Window?,
-  has_gaps: Bool,              // The table lacks some of the task's nights, which may be dark too.
-  has_gaps_before_next: Bool,  // So darkness may return sooner than `next`.
+  lacks_rows: Bool,  // The table lacks some of the task's nights, which may be dark too.
+  lacks_rows_before_next: Bool,  // So darkness may return sooner than `next`.
 }
 
-// Darkness is offered from the minute of `time_today` on.
+// Darkness is offered from the minute of `time_today` on. There's a claim to define each field of
+// the answer, and the lemmas at the end of this file say what follows for the pilot.
 pub fn outlook(
   tables: Darkness,
   place: Str,
@@ -44,140 +46,78 @@ pub fn outlook(
     time_for_next(task, result),
     task.need.count * circuit,
   )
-  claim if result.next is some(next) { result.chances.is_empty() or next.begins >= task.deadline }
-
-  // If she takes off as a chance begins, even her last landing is at night and in time.
-  claim every chance in result.chances {
-    can_be_flown(chance.begins, task.missing * circuit, tables, place, task.span())
-  }
-
-  claim if result.next is some(next) {
-    can_be_flown(next.begins, task.need.count * circuit, tables, place, time_for_next(task, result))
-  }
-
-  // She's never offered darkness that has gone.
-  claim every chance in result.chances { chance.begins >= now }
-  claim if result.next is some(next) { next.begins >= now }
-
-  // Any takeoff that's still to come is in a chance, if she'd finish in that window and in time.
-  claim every day: Int {
-    every takeoff: ClockTime {
-      if tables.night(place, day) is some(:dark(window))
-          and takeoff >= now
-          and window.has(takeoff)
-          and task.span().has(takeoff)
-          and takeoff.minutes + task.missing * circuit < min(window.ends, task.deadline).minutes {
-        any chance in result.chances { chance.has(takeoff) }
-      }
-    }
-  } by {
-    if tables.night(place, day) is some(:dark(window)) {
-      spec left = window.overlap(Window { ..task.span(), begins: max(task.span().begins, now) })
-      prove if left.minutes() > task.missing * circuit { result.chances.has(left) }
-    }
-  }
-
-  // If she has no chance, she isn't sent past any takeoff that's still to come and would count, if
-  // she'd finish the whole need in that window.
-  claim every day: Int {
-    every takeoff: ClockTime {
-      if result.chances.is_empty()
-          and tables.night(place, day) is some(:dark(window))
-          and takeoff >= now
-          and window.has(takeoff)
-          and takeoff.date() >= task.from
-          and takeoff.minutes + task.need.count * circuit < window.ends.minutes {
-        result.next is some(next) and next.begins <= takeoff
-      }
-    }
-  } by {
-    if tables.night(place, day) is some(:dark(window)) {
-      spec sought = time_for_next(task, result)
-      spec left = window.overlap(Window { ..sought, begins: max(sought.begins, now) })
-      prove if left.minutes() > task.need.count * circuit {
-        is_a_chance(left, tables, place, now, sought, task.need.count * circuit)
-      }
-    }
-  }
-
-  claim result.has_gaps == is_a_row_missing(tables, place, now, task.span())
-  claim result.has_gaps_before_next
+  claim result.lacks_rows == is_a_row_missing(tables, place, now, task.span())
+  claim result.lacks_rows_before_next
     == (result.next is some(next)
       and next.begins >= task.deadline
-      and is_a_row_missing(tables, place, now, Window { ..afterward(task), ends: next.begins }))
+      and is_a_row_missing(tables, place, now, Window { ..time_too_late(task), ends: next.begins }))
 
   now = clock.at(today, time_today)
   in_time = chances(tables, place, now, task.span(), task.missing, circuit)
-  later = afterward(task)
-
-  // A window that's too short on each side of the deadline may have room as a whole.
-  sought = if in_time.is_empty() { Window { ..later, begins: task.span().begins } } else { later }
-  next = chances(tables, place, now, sought, task.need.count, circuit).first()
+  next = chances(tables, place, now, span_for_next(task, in_time), task.need.count, circuit).first()
   Outlook {
     chances: in_time,
     next,
-    has_gaps: has_gaps(tables, place, now, task.span()),
-    has_gaps_before_next: next is some(night)
+    lacks_rows: lacks_rows(tables, place, now, task.span()),
+    lacks_rows_before_next: next is some(night)
       and night.begins >= task.deadline
-      and has_gaps(tables, place, now, Window { ..later, ends: night.begins }),
+      and lacks_rows(tables, place, now, Window { begins: overdue_from(task), ends: night.begins }),
   }
 }
 
-// The next night is sought from the task's first date on, or past its deadline if it has chances.
-spec fn time_for_next(task: Task, found: Outlook) -> Window {
-  if not found.chances.is_empty() { return afterward(task) }
-  Window { begins: clock.start_of(task.from), ends: clock.end_of(calendar.end_of_calendar) }
-}
-
-// Whether the table lacks a row that could fall in `span`, from today's on, or from yesterday's if
-// it's before noon. A night may fall on its own date or the next.
-spec fn is_a_row_missing(tables: Darkness, place: Str, now: ClockTime, span: Window) -> Bool {
-  any day: Int {
-    (day >= now.day_number()
-        or day == now.day_number() - 1
-          and now < clock.noon_of(now.date())
-          and span.begins < span.ends)
-      and span.begins.minutes < (day + 2) * 24 * 60
-      and day * 24 * 60 < span.ends.minutes
-      and tables.night(place, day) is none
+// Where the next night is looked for. If the task has chances, that's past its deadline, so that
+// none is given twice. If it has none, it's from the task's first date on, since a window that's
+// too short on each side of the deadline may have room as a whole.
+fn span_for_next(task: Task, in_time: [Window]) -> Window {
+  Window {
+    begins: if in_time.is_empty() { task.span().begins } else { overdue_from(task) },
+    ends: clock.end_of(calendar.end_of_calendar),
   }
 }
 
-fn has_gaps(tables: Darkness, place: Str, now: ClockTime, span: Window) -> Bool {
+// The first minute that's too late for a task, but would count. A trip may depart before the
+// task's first date.
+fn overdue_from(task: Task) -> ClockTime { max(task.deadline, task.span().begins) }
+
+fn chances(
+  tables: Darkness,
+  place: Str,
+  now: ClockTime,
+  span: Window,
+  circuits: Count,
+  circuit: CircuitMinutes,
+) -> List<Window> {
+  claim are_the_chances(result, tables, place, now, span, circuits * circuit)
+
+  // A row may hold darkness from its own date or the next. So its date doesn't say whether that has
+  // gone, and two rows may hold the same window.
+  ahead = Window { ..span, begins: max(span.begins, now) }
+  var found = tables.windows(place)
+    .map(window => window.overlap(ahead))
+    .filter(window => has_room(window, circuits, circuit))
+    .sorted()
+  found.dedup()
+  prove every day: Int {
+    if tables.night(place, day) is some(:dark(window))
+        and window.overlap(ahead).minutes() > circuits * circuit {
+      found.has(window.overlap(ahead))
+    }
+  }
+
+  found
+}
+
+// The last landing has to come before the window ends, since that minute isn't in it.
+internal fn has_room(window: Window, circuits: Count, circuit: CircuitMinutes) -> Bool {
+  (window.minutes() - 1) / circuit >= circuits
+}
+
+fn lacks_rows(tables: Darkness, place: Str, now: ClockTime, span: Window) -> Bool {
   needs_yesterday = now < clock.noon_of(now.date()) and span.minutes() > 0
   first_row = if needs_yesterday { now.day_number() - 1 } else { now.day_number() }
   first_night = max(first_row, span.begins.day_number() - 1)
   last_night = (span.ends.minutes - 1).floor_div(clock.minutes_a_day)
   not tables.has_nights(place, first_night, last_night)
-}
-
-// It's night, and inside `span`, from the first takeoff through the landing that's `minutes` later.
-spec fn can_be_flown(
-  takeoff: ClockTime,
-  minutes: Int,
-  tables: Darkness,
-  place: Str,
-  span: Window,
-) -> Bool {
-  every moment: ClockTime {
-    if takeoff.minutes <= moment.minutes <= takeoff.minutes + minutes {
-      span.has(moment) and tables.is_in_a_window(place, moment)
-    }
-  }
-}
-
-// All the time that's too late for a task.
-fn afterward(task: Task) -> Window {
-  claim every moment: ClockTime {
-    result.has(moment)
-      == (task.from <= moment.date()
-        and task.deadline <= moment < clock.end_of(calendar.end_of_calendar))
-  }
-
-  Window {
-    begins: max(task.deadline, task.span().begins),
-    ends: clock.end_of(calendar.end_of_calendar),
-  }
 }
 
 // A chance that's shown to the pilot.
@@ -237,6 +177,8 @@ fn rest_lasts_until(log: Logbook, today: Date, task: Task) -> Date {
     else panic("a task asks for all that its logbook lacks")
 }
 
+// The terms that the claims use. They call none of the code that they check.
+
 // Whether `chance` outlasts `minutes` of flying, and is all that `span` has of one night from `now`
 // on, whichever row gives it.
 pub spec fn is_a_chance(
@@ -292,35 +234,117 @@ spec fn is_first_chance(
     }
 }
 
-fn chances(
-  tables: Darkness,
-  place: Str,
-  now: ClockTime,
-  span: Window,
-  circuits: Count,
-  circuit: CircuitMinutes,
-) -> List<Window> {
-  claim are_the_chances(result, tables, place, now, span, circuits * circuit)
-
-  // A row may hold darkness from its own date or the next. So its date doesn't say whether that has
-  // gone, and two rows may hold the same window.
-  ahead = Window { ..span, begins: max(span.begins, now) }
-  var found = tables.windows(place)
-    .map(window => window.overlap(ahead))
-    .filter(window => has_room(window, circuits, circuit))
-    .sorted()
-  found.dedup()
-  prove every day: Int {
-    if tables.night(place, day) is some(:dark(window))
-        and window.overlap(ahead).minutes() > circuits * circuit {
-      found.has(window.overlap(ahead))
-    }
-  }
-
-  found
+// The next night is sought from the task's first date on, or past its deadline if it has chances.
+spec fn time_for_next(task: Task, found: Outlook) -> Window {
+  if not found.chances.is_empty() { return time_too_late(task) }
+  Window { begins: clock.start_of(task.from), ends: clock.end_of(calendar.end_of_calendar) }
 }
 
-// The last landing has to come before the window ends, since that minute isn't in it.
-internal fn has_room(window: Window, circuits: Count, circuit: CircuitMinutes) -> Bool {
-  (window.minutes() - 1) / circuit >= circuits
+// All the time, from a task's first date on, that's too late for it.
+spec fn time_too_late(task: Task) -> Window {
+  claim every moment: ClockTime {
+    result.has(moment)
+      == (task.from <= moment.date()
+        and task.deadline <= moment < clock.end_of(calendar.end_of_calendar))
+  }
+
+  Window {
+    begins: max(task.deadline, clock.start_of(task.from)),
+    ends: clock.end_of(calendar.end_of_calendar),
+  }
+}
+
+// Whether the table lacks a row that could fall in `span`, from today's on, or from yesterday's if
+// it's before noon. A night may fall on its own date or the next.
+spec fn is_a_row_missing(tables: Darkness, place: Str, now: ClockTime, span: Window) -> Bool {
+  any day: Int {
+    (day >= now.day_number()
+        or day == now.day_number() - 1
+          and now < clock.noon_of(now.date())
+          and span.begins < span.ends)
+      and span.begins.minutes < (day + 2) * 24 * 60
+      and day * 24 * 60 < span.ends.minutes
+      and tables.night(place, day) is none
+  }
+}
+
+// It's night, and inside `span`, from the first takeoff through the landing that's `minutes` later.
+spec fn can_be_flown(
+  takeoff: ClockTime,
+  minutes: Int,
+  tables: Darkness,
+  place: Str,
+  span: Window,
+) -> Bool {
+  every moment: ClockTime {
+    if takeoff.minutes <= moment.minutes <= takeoff.minutes + minutes {
+      span.has(moment) and tables.is_in_a_window(place, moment)
+    }
+  }
+}
+
+// What follows from the claims of `outlook`.
+
+// She's never offered darkness that has gone. If she takes off as a night begins, even her last
+// landing is at night and in time.
+pub proof fn offered_nights_can_be_flown(
+  tables: Darkness,
+  place: Str,
+  today: Date,
+  task: Task,
+  circuit: CircuitMinutes,
+  time_today: TimeOfDay,
+) {
+  spec found = outlook(tables, place, today, task, circuit, time_today)
+  spec now = clock.at(today, time_today)
+
+  claim every chance in found.chances { chance.begins >= now }
+  claim every chance in found.chances {
+    can_be_flown(chance.begins, task.missing * circuit, tables, place, task.span())
+  }
+
+  claim if found.next is some(next) { next.begins >= now }
+  claim if found.next is some(next) { found.chances.is_empty() or next.begins >= task.deadline }
+  claim if found.next is some(next) {
+    can_be_flown(next.begins, task.need.count * circuit, tables, place, time_for_next(task, found))
+  }
+}
+
+// No takeoff that's still to come, and would count, is passed over.
+pub proof fn no_takeoff_is_skipped(
+  tables: Darkness,
+  place: Str,
+  today: Date,
+  task: Task,
+  circuit: CircuitMinutes,
+  time_today: TimeOfDay,
+  day: Int,
+  window: Window,
+  takeoff: ClockTime,
+) {
+  require tables.night(place, day) == :dark(window)
+  require window.has(takeoff), takeoff >= clock.at(today, time_today)
+
+  spec found = outlook(tables, place, today, task, circuit, time_today)
+
+  // It's in a chance, if she'd finish the task in that window and in time.
+  claim if task.span().has(takeoff)
+      and takeoff.minutes + task.missing * circuit < min(window.ends, task.deadline).minutes {
+    any chance in found.chances { chance.has(takeoff) }
+  } by {
+    spec begins = max(task.span().begins, clock.at(today, time_today))
+    prove found.chances.has(window.overlap(Window { ..task.span(), begins }))
+  }
+
+  // If she has no chance, she isn't sent past it, if she'd finish the whole need in that window.
+  claim if found.chances.is_empty()
+      and takeoff.date() >= task.from
+      and takeoff.minutes + task.need.count * circuit < window.ends.minutes {
+    found.next is some(next) and next.begins <= takeoff
+  } by {
+    spec now = clock.at(today, time_today)
+    spec span = time_for_next(task, found)
+    spec left = window.overlap(Window { ..span, begins: max(span.begins, now) })
+    prove is_a_chance(left, tables, place, now, span, task.need.count * circuit)
+  }
 }

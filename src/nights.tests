@@ -76,9 +76,9 @@ test "a night that two rows give is offered once" {
     == [window("2027-05-26 01:47", "2027-05-26 02:19")]
 }
 
-test "a place with no table offers nothing, and has gaps" {
+test "a place with no table offers nothing, and lacks rows" {
   expect look(3, "2027-05-24", "2027-05-28 00:00", tables: Darkness.new())
-    == Outlook { chances: [], next: none, has_gaps: true, has_gaps_before_next: false }
+    == Outlook { chances: [], next: none, lacks_rows: true, lacks_rows_before_next: false }
 }
 
 test "darkness returns when there's enough for the whole need" {
@@ -111,19 +111,19 @@ test "a night is enough for as long as her latest night landings make up the res
   }
 }
 
-test "a gap in the table isn't taken for a lack of darkness" {
-  expect not look(3, "2027-05-24", "2027-05-28 00:00").has_gaps
-  expect look(3, "2027-05-24", "2027-05-28 00:01").has_gaps
-  expect look(3, "2027-05-24", "2027-05-28 00:00", today: "2027-05-01").has_gaps
+test "a missing row isn't taken for a lack of darkness" {
+  expect not look(3, "2027-05-24", "2027-05-28 00:00").lacks_rows
+  expect look(3, "2027-05-24", "2027-05-28 00:01").lacks_rows
+  expect look(3, "2027-05-24", "2027-05-28 00:00", today: "2027-05-01").lacks_rows
 }
 
 test "before noon, yesterday's row is missed only if it could fall in the time concerned" {
   // The table has no row for the 23rd.
-  expect look(3, "2027-05-24", "2027-05-28 00:00", now: "11:59").has_gaps
-  expect not look(3, "2027-05-25", "2027-05-28 00:00", now: "11:59").has_gaps
+  expect look(3, "2027-05-24", "2027-05-28 00:00", now: "11:59").lacks_rows
+  expect not look(3, "2027-05-25", "2027-05-28 00:00", now: "11:59").lacks_rows
 
   no_time = look(3, "2027-05-24", "2027-05-24 00:00", now: "00:00")
-  expect not no_time.has_gaps and no_time.has_gaps_before_next
+  expect not no_time.lacks_rows and no_time.lacks_rows_before_next
 }
 
 test "once the deadline has passed, the next night is what's left of it" {
@@ -137,7 +137,7 @@ test "a next night that begins before the deadline comes with no warning of a so
   for (deadline, is_warned) in [("2027-05-26 01:46", false), ("2027-05-26 01:45", true)] {
     found = look(3, "2027-05-24", deadline, tables: tables)
     expect found.next == window("2027-05-26 01:45", "2027-05-26 02:16")
-    expect found.has_gaps and found.has_gaps_before_next == is_warned
+    expect found.lacks_rows and found.lacks_rows_before_next == is_warned
   }
 }
 

@@ -146,7 +146,7 @@ fn describe_nights(task: Task, log: Logbook, today: Date, circuits: Circuits) ->
       text.add("      {place} has no night with enough darkness in that time.\n")
       if outlook.next is some(next) {
         text.add("        The next with room for {task.need.count} is {describe_window(next)}.\n")
-        if outlook.has_gaps_before_next {
+        if outlook.lacks_rows_before_next {
           text.add("        There may be one sooner, on a date that's missing from its table.\n")
         }
       }
@@ -157,7 +157,7 @@ fn describe_nights(task: Task, log: Logbook, today: Date, circuits: Circuits) ->
       }
     }
 
-    if outlook.has_gaps {
+    if outlook.lacks_rows {
       text.add("        Some of those dates are missing from its table.\n")
     }
   }
