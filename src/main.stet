@@ -4,12 +4,13 @@ import io
 import system
 import time { Date, TimeOfDay }
 import zone { LocalTime }
+import ./availability { Availability }
 import ./calendar { Dates }
 import ./clock
 import ./darkness { Darkness }
 import ./logbook { Logbook }
 import ./nights { CircuitMinutes }
-import ./report { Circuits }
+import ./report
 import ./rulebook { Condition, Privilege, Rulebook }
 import ./season { SpareDays }
 import ./sheets
@@ -111,27 +112,23 @@ fn local_time() -> LocalTime {
 }
 
 // The clock is read once, so that the date and the time can't fall on either side of a midnight.
-fn choose_now(options: Options) -> LocalTime {
+fn choose_date_and_time(options: Options) -> (Date, TimeOfDay) {
   assumed = if options.today is some(date) {
     LocalTime { date, time: clock.noon }
   } else {
     local_time()
   }
 
-  LocalTime { ..assumed, time: options.now?.time else assumed.time }
+  (assumed.date, options.now?.time else assumed.time)
 }
 
-fn choose_circuits(options: Options, tables: Darkness, now: TimeOfDay) -> Circuits {
+fn choose_places(options: Options, tables: Darkness) -> List<Text> {
   known = tables.places()
   if options.at.first_where(place => not known.has(place)) is some(place) {
     fail BadInput { message: "--at: there's no darkness table for {place}" }
   }
 
-  Circuits {
-    places: if options.at.is_empty() { known } else { Set.of(options.at).keys() },
-    minutes: options.circuit,
-    now,
-  }
+  if options.at.is_empty() { known } else { Set.of(options.at).keys() }
 }
 
 data Reply { text: Text, exit_code: u8 = 0 }
@@ -141,9 +138,9 @@ fn run(options: Options) -> Reply {
   book = load("{folder}/rules.json", text => Rulebook.parse(text))
   entries = load("{folder}/logbook.csv", text => sheets.read_logbook(text, book))
   log = Logbook.new(entries, load("{folder}/darkness.csv", text => sheets.read_darkness(text)))
-  now = choose_now(options)
-  today = now.date
-  circuits = choose_circuits(options, log.darkness, now.time)
+  (today, time_today) = choose_date_and_time(options)
+  places = choose_places(options, log.darkness)
+  free = Availability { today, time_today, places, circuit: options.circuit }
 
   match options.command {
     :calendar => Reply { text: report.calendar(log, book, today) }
@@ -152,13 +149,13 @@ fn run(options: Options) -> Reply {
         fail BadInput { message: "--through can't be before today, {today}" }
       }
 
-      Reply { text: report.practice_list(log, book, today, wanted.through, circuits) }
+      Reply { text: report.practice_list(log, book, free, wanted.through) }
     }
     :trip(file) => {
       verdict =
         load(file.path(), text => trip.review(log, book, sheets.read_trip(text, book), today))
       Reply {
-        text: report.trip_verdict(verdict, log, book, today, circuits),
+        text: report.trip_verdict(verdict, log, book, free),
         exit_code: if verdict.is_covered() { 0 } else { 1 },
       }
     }
@@ -166,9 +163,9 @@ fn run(options: Options) -> Reply {
       request = season.Request {
         today,
         through: wanted.through,
-        places: circuits.places,
-        circuit: circuits.minutes,
-        now: circuits.now,
+        places,
+        circuit: options.circuit,
+        now: time_today,
         privileges: wanted.privileges.map(each => each.privilege),
         away: wanted.away,
         spare: wanted.spare,

@@ -1,11 +1,12 @@
 // Puts the library's answers into words for the command.
-import time { Date, TimeOfDay }
+import time { Date }
 import unicode
+import ./availability { Availability }
 import ./clock
 import ./currency { Standing }
 import ./darkness { Window }
 import ./logbook { Entry, Logbook }
-import ./nights { CircuitMinutes, Offer }
+import ./nights { Offer }
 import ./practice { Practice, Task }
 import ./rulebook { Names, Privilege, Rule, Rulebook }
 import ./season { Plan, Warning }
@@ -61,26 +62,16 @@ fn describe(standing: Standing) -> Text {
 
 fn title(rule: Rule) -> Text { "{rule.name} ({rule.source})" }
 
-// Where the pilot could do her night practice, how long each circuit takes her, and the time today
-// from which she could begin.
-pub data Circuits { places: List<Text>, minutes: CircuitMinutes, now: TimeOfDay }
-
 // The practice for each rule that needs some, most urgent first.
-pub fn practice_list(
-  log: Logbook,
-  book: Rulebook,
-  today: Date,
-  through: Date?,
-  circuits: Circuits,
-) -> Text {
-  require (through else today) >= today
+pub fn practice_list(log: Logbook, book: Rulebook, free: Availability, through: Date?) -> Text {
+  require (through else free.today) >= free.today
 
-  plans = book.rules.filter_map(rule => practice.to_keep(log, rule, today, through))
+  plans = book.rules.filter_map(rule => practice.to_keep(log, rule, free.today, through))
   if plans.is_empty() { return "No practice is needed.\n" }
 
   plans
-    .sorted_by(plan => days_left(plan.standing, today))
-    .map(plan => describe_practice(plan, log, today, circuits))
+    .sorted_by(plan => days_left(plan.standing, free.today))
+    .map(plan => describe_practice(plan, log, free))
     .join("\n")
 }
 
@@ -89,11 +80,11 @@ fn days_left(standing: Standing, today: Date) -> Int {
   if standing is :current(last_day) { last_day.day_number() - today.day_number() + 1 } else { 0 }
 }
 
-fn describe_practice(plan: Practice, log: Logbook, today: Date, circuits: Circuits) -> Text {
+fn describe_practice(plan: Practice, log: Logbook, free: Availability) -> Text {
   var text = "{title(plan.rule)}: {describe(plan.standing)}\n  To meet it on {plan.target}:\n"
   for at, tasks in plan.choices {
     if at > 0 { text.add("  or else:\n") }
-    text.add(describe_tasks(tasks, log, today, circuits))
+    text.add(describe_tasks(tasks, log, free))
     if plan.may_lapse_after(tasks) is some(last_day) {
       text.add("    It may lapse in between, since what's flown by {last_day} would be too old.\n")
     }
@@ -103,8 +94,8 @@ fn describe_practice(plan: Practice, log: Logbook, today: Date, circuits: Circui
 }
 
 // Takeoffs and landings usually have the same nights, which are then given once, after both.
-fn describe_tasks(tasks: [Task], log: Logbook, today: Date, circuits: Circuits) -> Text {
-  offers = tasks.map(task => describe_nights(task, log, today, circuits))
+fn describe_tasks(tasks: [Task], log: Logbook, free: Availability) -> Text {
+  offers = tasks.map(task => describe_nights(task, log, free))
   var text = Text()
   for at, task in tasks {
     text.add("    {describe_task(task)}\n")
@@ -135,13 +126,13 @@ fn either(words: Names) -> Text {
   if last == 0 { words[0] } else { "{words[..last].join(", ")} or {words[last]}" }
 }
 
-fn describe_nights(task: Task, log: Logbook, today: Date, circuits: Circuits) -> Text {
+fn describe_nights(task: Task, log: Logbook, free: Availability) -> Text {
   if not task.need.at_night { return "" }
-  if circuits.places.is_empty() { return "      There are no darkness tables.\n" }
+  if free.places.is_empty() { return "      There are no darkness tables.\n" }
 
   var text = Text()
-  for place in circuits.places {
-    outlook = nights.outlook(log.darkness, place, today, task, circuits.minutes, circuits.now)
+  for place in free.places {
+    outlook = nights.outlook(log.darkness, place, free.today, task, free.circuit, free.time_today)
     if outlook.chances.is_empty() {
       text.add("      {place} has no night with enough darkness in that time.\n")
       if outlook.next is some(next) {
@@ -152,7 +143,7 @@ fn describe_nights(task: Task, log: Logbook, today: Date, circuits: Circuits) ->
       }
     } else {
       text.add("      Last nights with enough darkness at {place}:\n")
-      for offer in outlook.last_offers(log, today, task) {
+      for offer in outlook.last_offers(log, free.today, task) {
         text.add("        {describe_offer(offer)}\n")
       }
     }
@@ -177,20 +168,14 @@ fn describe_offer(offer: Offer) -> Text {
 fn describe_window(window: Window) -> Text { "{window.begins} to {window.ends}" }
 
 // Each leg with the rules that it fails, and then the practice that would cover the trip.
-pub fn trip_verdict(
-  verdict: Verdict,
-  log: Logbook,
-  book: Rulebook,
-  today: Date,
-  circuits: Circuits,
-) -> Text {
+pub fn trip_verdict(verdict: Verdict, log: Logbook, book: Rulebook, free: Availability) -> Text {
   var text = Text()
   for at, leg in verdict.legs { text.add("Leg {at + 1}: {describe_leg(leg)}") }
   if verdict.is_covered() { return text + "\nThe trip is covered.\n" }
 
   text.add("\nThe trip is NOT COVERED. It needs this practice:\n")
-  for plan in trip.practice_for(verdict, log, book, today) {
-    text.add("\n{describe_practice(plan, log, today, circuits)}")
+  for plan in trip.practice_for(verdict, log, book, free.today) {
+    text.add("\n{describe_practice(plan, log, free)}")
   }
 
   text

@@ -2,7 +2,7 @@
 import random { Rng }
 import ./model { Demand, Hop, Law, Pilot, date_of, day_length, day_of, draw_pilot, time_of }
 
-// Indents, padding and blank lines are left to the examples in main.tests.
+// Indents, padding and blank lines are left to the examples in each command's tests.
 fn plain_lines(text: Str) -> List<Text> {
   text.lines().map(line => line.words().list().join(" ")).filter(line => not line.is_empty())
 }
@@ -106,15 +106,15 @@ fn night_lines(
   demand: Demand,
   missing: Int,
   span: Stretch,
-  circuits: Circuits,
+  free: Availability,
 ) -> List<Text> {
   var lines = List<Text>()
-  for place in circuits.places {
-    found = dark_stretches(pilot, place, span, missing * circuits.minutes)
+  for place in free.places {
+    found = dark_stretches(pilot, place, span, missing * free.circuit)
     if found.is_empty() {
       lines.push("{place} has no night with enough darkness in that time.")
       rest = Stretch { ..span, ends: Int.max_value() }
-      if dark_stretches(pilot, place, rest, demand.count * circuits.minutes).first() is some(next) {
+      if dark_stretches(pilot, place, rest, demand.count * free.circuit).first() is some(next) {
         lines.push("The next with room for {demand.count} is {next.words()}.")
         wait = Stretch { begins: max(span.begins, span.ends), ends: next.begins }
         if next.begins >= span.ends and lacks_a_row(pilot, place, wait) {
@@ -164,7 +164,7 @@ fn practice_lines(
   law: Law,
   target: Int,
   departs: Int?,
-  circuits: Circuits,
+  free: Availability,
 ) -> List<Text> {
   lapse = first_lapse(pilot, [law])
   is_current = lapse > pilot.today
@@ -189,7 +189,7 @@ fn practice_lines(
 
       // Tasks in a row that have the same nights share one list of them.
       offers: List<Text> = if demand.at_night {
-        night_lines(pilot, demand, missing, span, circuits)
+        night_lines(pilot, demand, missing, span, free)
       } else {
         []
       }
@@ -208,32 +208,30 @@ fn practice_lines(
   lines
 }
 
-fn draw_circuits(edit rng: Rng, pilot: Pilot) -> Circuits {
-  Circuits {
+fn draw_availability(edit rng: Rng, pilot: Pilot) -> Availability {
+  Availability {
+    today: date_of(pilot.today),
+    time_today: pilot.time_today(),
     places: model.places,
-    minutes: model.pick(edit rng, [1, 10, 200]),
-    now: pilot.time_today(),
+    circuit: model.pick(edit rng, [1, 10, 200]),
   }
 }
 
 test "the practice list has the model's tasks, deadlines and nights" (seed: u64) {
   var rng = random.new(seed)
   pilot = draw_pilot(edit rng)
-  circuits = draw_circuits(edit rng, pilot)
+  free = draw_availability(edit rng, pilot)
   through = if rng.below(2) == 0 { pilot.today + rng.below(60) } else { none }
   var lines = List<Text>()
   for law in pilot.laws.sorted_by(each => first_lapse(pilot, [each])) {
     target = through else first_lapse(pilot, [law])
-    if not pilot.obeys(law, target) {
-      lines.append(practice_lines(pilot, law, target, none, circuits))
-    }
+    if not pilot.obeys(law, target) { lines.append(practice_lines(pilot, law, target, none, free)) }
   }
 
   if lines.is_empty() { lines.push("No practice is needed.") }
 
   (log, book) = pilot.load()
-  printed =
-    practice_list(log, book, date_of(pilot.today), through.map(day => date_of(day)), circuits)
+  printed = practice_list(log, book, free, through.map(day => date_of(day)))
   expect plain_lines(printed) == lines
 }
 
@@ -255,7 +253,7 @@ fn leg_lines(pilot: Pilot, hop: Hop, number: Int) -> List<Text> {
 test "a trip's report has the model's verdict on each leg, and its practice" (seed: u64) {
   var rng = random.new(seed)
   pilot = draw_pilot(edit rng)
-  circuits = draw_circuits(edit rng, pilot)
+  free = draw_availability(edit rng, pilot)
   hops = pilot.draw_trip(edit rng, pilot.today + 1, 40)
   var lines = List<Text>(), needed = List<Text>()
   for at, hop in hops { lines.append(leg_lines(pilot, hop, at + 1)) }
@@ -263,7 +261,7 @@ test "a trip's report has the model's verdict on each leg, and its practice" (se
     barred = hops.filter(hop => pilot.breaks(law, hop))
     arrives = barred.map(hop => hop.arrives).max() else continue
     departs = barred.map(hop => hop.departs).min()
-    needed.append(practice_lines(pilot, law, day_of(arrives), departs, circuits))
+    needed.append(practice_lines(pilot, law, day_of(arrives), departs, free))
   }
 
   lines.push(
@@ -277,5 +275,5 @@ test "a trip's report has the model's verdict on each leg, and its practice" (se
   (log, book) = pilot.load()
   today = date_of(pilot.today)
   verdict = trip.review(log, book, model.load_trip(hops, book), today)
-  expect plain_lines(trip_verdict(verdict, log, book, today, circuits)) == lines + needed
+  expect plain_lines(trip_verdict(verdict, log, book, free)) == lines + needed
 }

@@ -1,11 +1,11 @@
 // Chooses a season's flying, by adding lines wherever a rule would otherwise fail.
 import time { Date, TimeOfDay }
+import ./availability { Availability }
 import ./calendar { Dates }
 import ./darkness { Darkness }
 import ./logbook { Entry, Logbook, worth }
-import ./nights { CircuitMinutes }
 import ./rulebook { Count, Need, Rule, Way }
-import ./starts { Availability, Start }
+import ./starts { Start }
 import ./tally { Tally }
 
 // The lines for `rules`, in no special order. Each is in one of the `preferred` aircraft kinds, if
@@ -14,24 +14,22 @@ pub fn lines(
   log: Logbook,
   rules: [Rule],
   free: Availability,
-  circuit: CircuitMinutes,
   preferred: [Text],
   spare: Size,
 ) -> List<Entry> {
-  claim every line in result { free.can_fly(line, log.darkness, circuit) }
+  claim every line in result { free.can_fly(line, log.darkness) }
 
   choices = Choices {
     free,
     tables: log.darkness,
     untimed: starts.untimed(free),
     at_night: starts.at_night(free, log.darkness),
-    circuit,
     preferred,
     spare,
   }
 
   // Night rules go first, since their lines count for the others too.
-  var draft = Draft.new(log, rules, free.season)
+  var draft = Draft.new(log, rules, free.season())
   draft.settle(rules.filter(rule => rule.has_night_need()), choices)
   draft.settle(rules.filter(rule => not rule.has_night_need()), choices)
   draft.lines.values()
@@ -43,7 +41,6 @@ type Choices {
   tables: read Darkness,
   untimed: List<Start>,
   at_night: List<Start>,
-  circuit: CircuitMinutes,
   preferred: List<Text>,
   spare: Size,
 }
@@ -51,7 +48,7 @@ type Choices {
   claim every start in @at_night { start is :night(_, _) and start.is_open(@free, @tables) }
   claim starts.is_latest_first(@untimed) and starts.is_latest_first(@at_night)
 
-spec fn Choices.allow(self, line: Entry) -> Bool { @free.can_fly(line, @tables, @circuit) }
+spec fn Choices.allow(self, line: Entry) -> Bool { @free.can_fly(line, @tables) }
 
 // All of a line but its count. Lines that share this are the same line.
 data Slot { date: Date, time: TimeOfDay?, place: Text, aircraft: Text, activity: Text }
@@ -86,7 +83,7 @@ fn Draft.settle(edit self, rules: [Rule], choices: Choices) {
 
   claim @can_be_flown(choices)
 
-  for day in choices.free.season.days() {
+  for day in choices.free.season().days() {
     for rule in rules {
       additions = @additions_for(rule, day, choices)
       for addition in additions { @add(addition, choices) }
@@ -168,10 +165,10 @@ fn Draft.place(
   from = need.within.first_day(day)
   start = try starts.choose_with_spare(candidates, from, day, choices.spare, each => {
     // Most starts that are too short can be passed over without looking up their line.
-    each.has_room(total(0), choices.circuit)
+    each.has_room(total(0), choices.free.circuit)
       and each.has_room(
         total(@planned(each.line(aircraft, need.of[0], need.count), pending)),
-        choices.circuit,
+        choices.free.circuit,
       )
   })
 

@@ -1,5 +1,5 @@
 import ./clock
-import ./samples { dark, date, dates, flown, need_of, rule_of }
+import ./samples { dark, date, flown, need_of, rule_of }
 
 // The first ten days of June have two nights, with room for five circuits and then for three.
 fn in_june(rules: List<Rule>, logged: List<Entry> = [], spare: Size = 0) -> List<Entry> {
@@ -8,13 +8,14 @@ fn in_june(rules: List<Rule>, logged: List<Entry> = [], spare: Size = 0) -> List
   tables.add("Bettles", date("2027-06-01"), dark("2027-06-02 01:00", "2027-06-02 01:51"))
   tables.add("Bettles", date("2027-06-02"), dark("2027-06-03 01:00", "2027-06-03 01:31"))
   free = Availability {
-    season: dates("2027-06-01", "2027-06-10"),
-    now: clock.noon,
-    away: [],
+    today: date("2027-06-01"),
+    time_today: clock.noon,
     places: ["Bettles"],
+    circuit: 10,
+    through: date("2027-06-10"),
   }
 
-  lines(Logbook.new(logged, tables), rules, free, 10, [], spare).sorted_by(line => line.date)
+  lines(Logbook.new(logged, tables), rules, free, [], spare).sorted_by(line => line.date)
 }
 
 fn by_day(day: Str, activity: Str, count: Int) -> Entry {

@@ -3,6 +3,7 @@
 pub module
 
 import time { Date, TimeOfDay }
+import ./availability { Availability }
 import ./calendar { Dates }
 import ./clock
 import ./currency { NoRules }
@@ -12,18 +13,18 @@ import ./logbook { Entry, Logbook }
 import ./nights { CircuitMinutes }
 import ./rulebook { Privilege, Rule, Rulebook }
 import ./schedule
-import ./starts { Availability }
 
 const max_days_ahead = 1000
 
 pub type SpareDays = Int where 0 <= it <= 30
 
+// What a caller asks for. The planner reads when and where she can fly as an `Availability`.
 pub data Request {
   today: Date,
   through: Date,
   places: List<Text>,  // Where to look for darkness. A tie goes to the first.
   circuit: CircuitMinutes,
-  now: TimeOfDay = clock.noon,
+  now: TimeOfDay = clock.noon,       // The time today, as `--now` gives it.
   privileges: List<Privilege> = [],  // With none, all the rules are planned.
   away: List<Dates> = [],
   spare: SpareDays = 0,  // Each line is dated up to this many days early.
@@ -83,14 +84,12 @@ pub fn plan(log: Logbook, book: Rulebook, request: Request) -> Plan fails Proble
   }
 
   claim if succeeds {
-    every line in result.lines {
-      request.availability().can_fly(line, log.darkness, request.circuit)
-    }
+    every line in result.lines { request.availability().can_fly(line, log.darkness) }
   }
 
   if request.through < request.today { fail :ends_before_today }
   free = request.availability()
-  dates = free.season
+  dates = free.season()
   if dates.offset(request.through) > max_days_ahead { fail :too_far_ahead }
   kinds = request.privileges.map(privilege => privilege.aircraft)
   if kinds.first_where(kind => not book.has_rules_for(kind)) is some(aircraft) {
@@ -98,13 +97,13 @@ pub fn plan(log: Logbook, book: Rulebook, request: Request) -> Plan fails Proble
   }
 
   rules = book.rules.filter(rule => request.chooses(rule))
-  lines = in_order(schedule.lines(log, rules, free, request.circuit, kinds, request.spare), book)
+  lines = in_order(schedule.lines(log, rules, free, kinds, request.spare), book)
   Plan {
     dates,
     coverage: rules.map(rule => Coverage { rule, gaps: gaps.of_rule(log, lines, rule, dates) }),
     lines,
     warnings: if rules.any(rule => rule.has_night_need()) {
-      warnings(log.darkness, request)
+      warnings(log.darkness, free)
     } else {
       []
     },
@@ -119,10 +118,12 @@ fn Request.availability(self) -> Availability {
   require @today <= @through
 
   Availability {
-    season: Dates { first: @today, last: @through },
-    now: @now,
-    away: @away,
+    today: @today,
+    time_today: @now,
     places: @places,
+    circuit: @circuit,
+    through: @through,
+    away: @away,
   }
 }
 
@@ -141,17 +142,17 @@ fn in_order(lines: [Entry], book: Rulebook) -> List<Entry> {
 // A rulebook that was built in code may use words that it doesn't declare. They come last.
 fn position(declared: [Text], word: Str) -> Int { declared.find(word) else declared.size }
 
-fn warnings(tables: Darkness, request: Request) -> List<Warning> {
-  if request.places.is_empty() { return [:no_tables] }
+fn warnings(tables: Darkness, free: Availability) -> List<Warning> {
+  if free.places.is_empty() { return [:no_tables] }
 
-  first_row = if request.now < clock.noon and request.today.plus_days(-1) is some(yesterday) {
+  first_row = if free.time_today < clock.noon and free.today.plus_days(-1) is some(yesterday) {
     yesterday
   } else {
-    request.today
+    free.today
   }
 
-  rows = first_row.through(request.through)
-  request.places.filter_map(place => {
+  rows = first_row.through(free.through)
+  free.places.filter_map(place => {
     date = try rows.first_where(row => tables.night(place, row.day_number()) is none)
     Warning.first_missing_row(place, date)
   })

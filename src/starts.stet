@@ -1,6 +1,6 @@
 // When and where a planned line may start, and which of those starts it takes.
-import time { Date, TimeOfDay }
-import ./calendar { Dates }
+import time { Date }
+import ./availability { Availability }
 import ./clock { ClockTime }
 import ./darkness { Darkness, Window }
 import ./logbook { Entry }
@@ -51,43 +51,11 @@ pub fn Start.line(self, aircraft: Str, activity: Str, count: Count) -> Entry {
   }
 }
 
-// When and where she can fly. The season begins today, and `now` is the time on that day.
-pub data Availability { season: Dates, now: TimeOfDay, away: List<Dates>, places: List<Text> }
-
-fn Availability.has(self, day: Date) -> Bool {
-  @season.has(day) and not @away.any(dates => dates.has(day))
-}
-
-spec fn Availability.can_fly_on(self, day: Date) -> Bool {
-  @season.first <= day <= @season.last
-    and every dates in @away { day < dates.first or dates.last < day }
-}
-
-// A line is on a day of the season when she isn't away. If it has a time, that hasn't gone, and
-// it's dark at one of her places from then through the landing of its last circuit.
-pub spec fn Availability.can_fly(
-  self,
-  line: Entry,
-  tables: Darkness,
-  circuit: CircuitMinutes,
-) -> Bool {
-  time_of_day = line.time else return @can_fly_on(line.date) and line.place.is_empty()
-  takeoff = clock.at(line.date, time_of_day)
-  @can_fly_on(line.date)
-    and takeoff >= clock.at(@season.first, @now)
-    and @places.has(line.place)
-    and every moment: ClockTime {
-      if takeoff.minutes <= moment.minutes <= takeoff.minutes + line.count * circuit {
-        tables.is_in_a_window(line.place, moment)
-      }
-    }
-}
-
 pub spec fn Start.is_open(self, free: Availability, tables: Darkness) -> Bool {
   match self {
     :untimed(date) => free.can_fly_on(date)
     :night(place, rest) => free.can_fly_on(rest.begins.date())
-      and rest.begins >= clock.at(free.season.first, free.now)
+      and rest.begins >= clock.at(free.today, free.time_today)
       and free.places.has(place)
       and every moment: ClockTime {
         if rest.has(moment) { tables.is_in_a_window(place, moment) }
@@ -105,7 +73,7 @@ pub fn untimed(free: Availability) -> List<Start> {
   claim is_latest_first(result)
   claim every start in result { start is :untimed(date) and free.can_fly_on(date) }
 
-  free.season.days().reversed().filter(day => free.has(day)).map(day => Start.untimed(day))
+  free.season().days().reversed().filter(day => free.has(day)).map(day => Start.untimed(day))
 }
 
 // Latest first, with tied places in their given order.
@@ -113,7 +81,7 @@ pub fn at_night(free: Availability, tables: Darkness) -> List<Start> {
   claim is_latest_first(result)
   claim every start in result { start is :night(_, _) and start.is_open(free, tables) }
 
-  now = clock.at(free.season.first, free.now)
+  now = free.now()
   var found = List<Start>()
   for place in free.places {
     for window in tables.windows(place) {

@@ -1,3 +1,4 @@
+import ./calendar { Dates }
 import ./samples { dark, date, dates, time_of_day, window }
 
 // Both places are dark over two midnights, but Coldfoot's second night ends sooner.
@@ -9,10 +10,12 @@ fn nights_from(now: Str, away: List<Dates> = []) -> List<Start> {
   }
 
   free = Availability {
-    season: dates("2027-05-20", "2027-05-25"),
-    now: time_of_day(now),
-    away,
+    today: date("2027-05-20"),
+    time_today: time_of_day(now),
     places: ["Coldfoot", "Bettles"],
+    circuit: 10,
+    through: date("2027-05-25"),
+    away,
   }
 
   at_night(free, tables)
@@ -47,10 +50,12 @@ test "a night that begins while she's away is hers from midnight" {
 
 test "an untimed line may have any day of the season on which she isn't away" {
   free = Availability {
-    season: dates("2027-05-20", "2027-05-24"),
-    now: clock.noon,
-    away: [dates("2027-05-22", "2027-05-23"), dates("2027-05-21", "2027-05-22")],
+    today: date("2027-05-20"),
+    time_today: clock.noon,
     places: [],
+    circuit: 10,
+    through: date("2027-05-24"),
+    away: [dates("2027-05-22", "2027-05-23"), dates("2027-05-21", "2027-05-22")],
   }
 
   expect untimed(free) == [:untimed(date("2027-05-24")), :untimed(date("2027-05-20"))]
@@ -65,10 +70,12 @@ fn with_spare(spare: Size, from: Str, count: Count, away: List<Dates> = []) -> T
   tables.add("Coldfoot", date("2027-05-20"), dark("2027-05-20 23:00", "2027-05-21 02:00"))
   tables.add("Bettles", date("2027-05-22"), dark("2027-05-23 01:00", "2027-05-23 03:00"))
   free = Availability {
-    season: dates("2027-05-19", "2027-05-25"),
-    now: time_of_day("23:55"),
-    away,
+    today: date("2027-05-19"),
+    time_today: time_of_day("23:55"),
     places: ["Coldfoot", "Bettles"],
+    circuit: 10,
+    through: date("2027-05-25"),
+    away,
   }
 
   start = try choose_with_spare(
