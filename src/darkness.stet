@@ -156,6 +156,13 @@ pub fn Darkness.windows(self, place: Str) -> List<Window> {
   windows
 }
 
+// The first row whose absence is worth a warning at `now`, by its day number. A row has the night
+// that follows its date's evening, so this morning's darkness is usually in yesterday's. From noon
+// on that night is taken to be over, so that a table needn't begin before today.
+pub fn first_needed_row(now: ClockTime) -> Int {
+  if now < clock.noon_of(now.date()) { now.day_number() - 1 } else { now.day_number() }
+}
+
 // Whether a place's table has a row for each of these nights, by their day numbers.
 pub fn Darkness.has_nights(self, place: Str, first: Int, last: Int) -> Bool {
   claim result == every day in first..=last { @night(place, day) is not none }

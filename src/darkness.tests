@@ -44,3 +44,9 @@ test "a row that would invent darkness is refused" {
   expect tables.add("Bettles", date("2027-06-20"), :light) fails :repeated
   expect tables == spring()
 }
+
+test "yesterday's row is needed until noon" {
+  today = date("2027-05-26").day_number()
+  expect first_needed_row(moment("2027-05-26 {each("00:00", "11:59")}")) == today - 1
+  expect first_needed_row(moment("2027-05-26 {each("12:00", "23:59")}")) == today
+}

@@ -113,8 +113,8 @@ internal fn has_room(window: Window, circuits: Count, circuit: CircuitMinutes) -
 }
 
 fn lacks_rows(tables: Darkness, place: Str, now: ClockTime, span: Window) -> Bool {
-  needs_yesterday = now < clock.noon_of(now.date()) and span.minutes() > 0
-  first_row = if needs_yesterday { now.day_number() - 1 } else { now.day_number() }
+  // Yesterday's row is of no use to a span that has no time in it.
+  first_row = if span.minutes() > 0 { darkness.first_needed_row(now) } else { now.day_number() }
   first_night = max(first_row, span.begins.day_number() - 1)
   last_night = (span.ends.minutes - 1).floor_div(clock.minutes_a_day)
   not tables.has_nights(place, first_night, last_night)

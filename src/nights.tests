@@ -24,9 +24,16 @@ fn look(
   deadline: Str,
   today: Str = "2027-05-24",
   tables: Darkness = summer(),
-  now: Str = "12:00",
+  time_today: Str = "12:00",
 ) -> Outlook {
-  outlook(tables, "Bettles", date(today), landings(missing, from, deadline), 10, time_of_day(now))
+  outlook(
+    tables,
+    "Bettles",
+    date(today),
+    landings(missing, from, deadline),
+    10,
+    time_of_day(time_today),
+  )
 }
 
 test "the last night is the last that has room for every circuit" {
@@ -119,15 +126,15 @@ test "a missing row isn't taken for a lack of darkness" {
 
 test "before noon, yesterday's row is missed only if it could fall in the time concerned" {
   // The table has no row for the 23rd.
-  expect look(3, "2027-05-24", "2027-05-28 00:00", now: "11:59").lacks_rows
-  expect not look(3, "2027-05-25", "2027-05-28 00:00", now: "11:59").lacks_rows
+  expect look(3, "2027-05-24", "2027-05-28 00:00", time_today: "11:59").lacks_rows
+  expect not look(3, "2027-05-25", "2027-05-28 00:00", time_today: "11:59").lacks_rows
 
-  no_time = look(3, "2027-05-24", "2027-05-24 00:00", now: "00:00")
+  no_time = look(3, "2027-05-24", "2027-05-24 00:00", time_today: "00:00")
   expect not no_time.lacks_rows and no_time.lacks_rows_before_next
 }
 
 test "once the deadline has passed, the next night is what's left of it" {
-  expect look(3, "2027-05-25", "2027-05-25 00:45", "2027-05-25", now: "01:00").next
+  expect look(3, "2027-05-25", "2027-05-25 00:45", "2027-05-25", time_today: "01:00").next
     == window("2027-05-25 01:00", "2027-05-25 02:25")
 }
 

@@ -190,8 +190,8 @@ pub proof fn a_last_night_is_enough(
   credit_grows(log, task.need, today, flights, later, day, day)
 }
 
-// If a choice is flown on its dates, what's flown by `now` meets its rule on `day`, so long as the
-// needs of the tasks that aren't yet due are met without them.
+// If a choice is flown on its dates, what's flown by `as_of` meets its rule on `day`, so long as
+// the needs of the tasks that aren't yet due are met without them.
 pub proof fn flying_a_choice_meets_its_rule(
   log: Logbook,
   plan: Practice,
@@ -199,32 +199,32 @@ pub proof fn flying_a_choice_meets_its_rule(
   at: Size,
   flights: [Entry],
   later: Logbook,
-  now: Date,
+  as_of: Date,
   day: Date,
 ) {
   require is_enough(log, plan, today), is_logged(flights, log, later)
   require at < plan.choices.size, is_flown(plan.choices[at], flights, log.darkness)
-  require today <= now <= day <= plan.target
+  require today <= as_of <= day <= plan.target
   require every task in plan.choices[at] {
-    task.deadline <= clock.end_of(now) or log.credit(task.need, today, day) >= task.need.count
+    task.deadline <= clock.end_of(as_of) or log.credit(task.need, today, day) >= task.need.count
   }
 
-  claim is_met(later, plan.rule, now, day)
+  claim is_met(later, plan.rule, as_of, day)
 
   prove every task in plan.choices[at] {
-    if task.deadline <= clock.end_of(now) {
-      later.credit(task.need, now, plan.target) >= task.need.count
+    if task.deadline <= clock.end_of(as_of) {
+      later.credit(task.need, as_of, plan.target) >= task.need.count
     }
   } by {
-    flying_a_task_meets_its_need(log, task, today, plan.target, flights, later, now)
+    flying_a_task_meets_its_need(log, task, today, plan.target, flights, later, as_of)
   }
 
   prove every need in plan.rule.any_of[at].all_of {
-    later.credit(need, now, day) >= need.count
+    later.credit(need, as_of, day) >= need.count
   } by {
-    credit_grows(log, need, today, flights, later, now, day)
-    credit_grows(log, need, today, flights, later, now, plan.target)
-    credit_fades(later, need, now, day, plan.target)
+    credit_grows(log, need, today, flights, later, as_of, day)
+    credit_grows(log, need, today, flights, later, as_of, plan.target)
+    credit_fades(later, need, as_of, day, plan.target)
   }
 }
 
@@ -235,14 +235,14 @@ pub proof fn flying_a_task_meets_its_need(
   target: Date,
   flights: [Entry],
   later: Logbook,
-  now: Date,
+  as_of: Date,
 ) {
   require is_exact(log, task, today, target), is_logged(flights, log, later)
-  require today <= now, is_flown_by(task, flights, log.darkness, now)
+  require today <= as_of, is_flown_by(task, flights, log.darkness, as_of)
 
-  claim later.credit(task.need, now, target) >= task.need.count
+  claim later.credit(task.need, as_of, target) >= task.need.count
 
-  credit_grows(log, task.need, today, flights, later, now, target)
+  credit_grows(log, task.need, today, flights, later, as_of, target)
 }
 
 proof fn flying_keeps_what_was_met(
@@ -251,12 +251,12 @@ proof fn flying_keeps_what_was_met(
   today: Date,
   flights: [Entry],
   later: Logbook,
-  now: Date,
+  as_of: Date,
   day: Date,
 ) {
-  require is_logged(flights, log, later), today <= now <= day, is_met(log, rule, today, day)
+  require is_logged(flights, log, later), today <= as_of <= day, is_met(log, rule, today, day)
 
-  claim is_met(later, rule, now, day)
+  claim is_met(later, rule, as_of, day)
 }
 
 proof fn credit_grows(
@@ -265,14 +265,14 @@ proof fn credit_grows(
   today: Date,
   flights: [Entry],
   later: Logbook,
-  now: Date,
+  as_of: Date,
   day: Date,
 ) {
-  require is_logged(flights, log, later), today <= now
+  require is_logged(flights, log, later), today <= as_of
 
-  spec gained = flights.sum(flight => worth(flight, need, log.darkness, now, day))
+  spec gained = flights.sum(flight => worth(flight, need, log.darkness, as_of, day))
 
-  claim gained >= 0 and later.credit(need, now, day) >= log.credit(need, today, day) + gained
+  claim gained >= 0 and later.credit(need, as_of, day) >= log.credit(need, today, day) + gained
 }
 
 proof fn credit_fades(log: Logbook, need: Need, today: Date, day: Date, target: Date) {

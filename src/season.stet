@@ -145,13 +145,9 @@ fn position(declared: [Text], word: Str) -> Int { declared.find(word) else decla
 fn warnings(tables: Darkness, free: Availability) -> List<Warning> {
   if free.places.is_empty() { return [:no_tables] }
 
-  first_row = if free.time_today < clock.noon and free.today.plus_days(-1) is some(yesterday) {
-    yesterday
-  } else {
-    free.today
-  }
-
-  rows = first_row.through(free.through)
+  // The calendar's first day has no yesterday to name.
+  first_row = max(darkness.first_needed_row(free.now()), calendar.start_of_calendar.day_number())
+  rows = Date.from_day_number(first_row).through(free.through)
   free.places.filter_map(place => {
     date = try rows.first_where(row => tables.night(place, row.day_number()) is none)
     Warning.first_missing_row(place, date)

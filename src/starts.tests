@@ -2,7 +2,7 @@ import ./calendar { Dates }
 import ./samples { dark, date, dates, time_of_day, window }
 
 // Both places are dark over two midnights, but Coldfoot's second night ends sooner.
-fn nights_from(now: Str, away: List<Dates> = []) -> List<Start> {
+fn nights_from(time_today: Str, away: List<Dates> = []) -> List<Start> {
   var tables = Darkness.new()
   for (place, ends) in [("Bettles", "2027-05-21 00:45"), ("Coldfoot", "2027-05-21 00:30")] {
     tables.add(place, date("2027-05-20"), dark("2027-05-20 23:30", ends))
@@ -11,7 +11,7 @@ fn nights_from(now: Str, away: List<Dates> = []) -> List<Start> {
 
   free = Availability {
     today: date("2027-05-20"),
-    time_today: time_of_day(now),
+    time_today: time_of_day(time_today),
     places: ["Coldfoot", "Bettles"],
     circuit: 10,
     through: date("2027-05-25"),
