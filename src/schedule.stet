@@ -1,11 +1,11 @@
 // Chooses a season's flying, by adding lines wherever a rule would otherwise fail.
-import time { Date, TimeOfDay }
+import time { Date }
 import ./availability { Availability }
 import ./calendar { Dates }
 import ./darkness { Darkness }
 import ./logbook { Entry, Logbook, worth }
 import ./rulebook { Count, Need, Rule, Way }
-import ./starts { Start }
+import ./starts { Slot, Start }
 import ./tally { Tally }
 
 // The lines for `rules`, in no special order. Each is in one of the `preferred` aircraft kinds, if
@@ -50,21 +50,48 @@ type Choices {
 
 spec fn Choices.allow(self, line: Entry) -> Bool { @free.can_fly(line, @tables) }
 
-// All of a line but its count. Lines that share this are the same line.
-data Slot { date: Date, time: TimeOfDay?, place: Text, aircraft: Text, activity: Text }
+// She can take `start`, and what she flies from it is recent enough, and dark enough, for `need`.
+spec fn Choices.may_take(self, start: Start, need: Need, day: Date) -> Bool {
+  start.is_open(@free, @tables)
+    and (start is :night(_, _) or not need.at_night)
+    and need.within.first_day(day) <= start.date() <= day
+}
 
-fn slot_of(line: Entry) -> Slot {
-  Slot {
-    date: line.date,
-    time: line.time,
-    place: line.place,
-    aircraft: line.aircraft,
-    activity: line.activity,
+// The best start for a need that's short on `day`, among those that fit, after any move for spare
+// days.
+fn Choices.best_start(self, need: Need, day: Date, fits: pure fn(Start) -> Bool) -> Start? {
+  claim if result is some(start) { fits(start) and @may_take(start, need, day) }
+
+  candidates: [Start] = if need.at_night { @at_night } else { @untimed }
+  starts.choose_with_spare(candidates, need.within.first_day(day), day, @spare, fits)
+}
+
+fn Choices.slot(self, need: Need, start: Start) -> Slot {
+  claim every count: Count {
+    if start.is_open(@free, @tables) and start.has_room(count, @free.circuit) {
+      @allow(result.line(count))
+    }
   }
+
+  claim every count: Count {
+    every day: Date {
+      if @may_take(start, need, day) and start.has_room(count, @free.circuit) {
+        counts_in_full(result.line(count), need, @tables, day)
+      }
+    }
+  }
+
+  aircraft = need.on.first_where(kind => @preferred.has(kind)) else need.on[0]
+  start.slot(aircraft, need.of[0])
 }
 
 // A line that's new or raised. `added` is the part of its count that wasn't planned before.
-data Addition { line: Entry, added: Count }
+data Addition { slot: Slot, count: Count, added: Count }
+
+fn Addition.line(self) -> Entry { @slot.line(@count) }
+
+// The flying that it adds to the plan.
+fn Addition.flight(self) -> Entry { @slot.line(@added) }
 
 // The lines so far, and what each need still lacks with them.
 data Draft { lines: Map<Slot, Entry>, tallies: Map<Need, Tally> }
@@ -92,12 +119,12 @@ fn Draft.settle(edit self, rules: [Rule], choices: Choices) {
 }
 
 fn Draft.add(edit self, addition: Addition, choices: Choices) {
-  proved require @can_be_flown(choices), choices.allow(addition.line)
+  proved require @can_be_flown(choices), choices.allow(addition.line())
 
   claim @can_be_flown(choices)
 
-  @lines[slot_of(addition.line)] = addition.line
-  flight = Entry { ..addition.line, count: addition.added }
+  @lines[addition.slot] = addition.line()
+  flight = addition.flight()
   for _, edit each in @tallies { each.add(flight, choices.tables) }
 }
 
@@ -108,7 +135,7 @@ fn Draft.missing(self, need: Need, day: Date) -> Int {
 // What completes the first way that can be completed. There's nothing to add if none can, or if
 // the rule is already met.
 fn Draft.additions_for(self, rule: Rule, day: Date, choices: Choices) -> List<Addition> {
-  claim every addition in result { choices.allow(addition.line) }
+  claim every addition in result { choices.allow(addition.line()) }
 
   if rule.any_of.any(way => way.all_of.all(need => @missing(need, day) == 0)) { return [] }
   for way in rule.any_of {
@@ -121,7 +148,7 @@ fn Draft.additions_for(self, rule: Rule, day: Date, choices: Choices) -> List<Ad
 // The draft isn't changed, since a later need may turn out to have no start.
 fn Draft.complete(self, way: Way, day: Date, choices: Choices) -> List<Addition>? {
   claim if result is some(additions) {
-    every addition in additions { choices.allow(addition.line) }
+    every addition in additions { choices.allow(addition.line()) }
   }
 
   var pending = List<Addition>()
@@ -129,57 +156,66 @@ fn Draft.complete(self, way: Way, day: Date, choices: Choices) -> List<Addition>
     from = need.within.first_day(day)
     var missing = @missing(need, day)
     for earlier in pending {
-      if earlier.line.date >= from and earlier.line.suits(need, choices.tables) {
+      if earlier.slot.date >= from and earlier.flight().suits(need, choices.tables) {
         missing = max(0, missing - earlier.added)
       }
     }
 
     if missing == 0 { continue }
-    whole = @place(need, day, choices, pending, _ => need.count)
-    pending.push(whole else (try @place(need, day, choices, pending, planned => planned + missing)))
+    whole = @whole_line(need, day, choices, pending)
+    pending.push(whole else (try @top_up(need, missing, day, choices, pending)))
   }
 
   pending
 }
 
-// A need's line, at the best start that has room for it, after any move for spare days. `total`
-// gives its count from the count that's already planned there, which is less than the need's, or
-// the need wouldn't be short.
-fn Draft.place(
+// A line with a need's whole count. Less than that is planned in its slot, or the need wouldn't be
+// short.
+fn Draft.whole_line(
   self,
   need: Need,
   day: Date,
   choices: Choices,
   pending: [Addition],
-  total: pure fn(Int) -> Count,
 ) -> Addition? {
-  claim if result is some(addition) { choices.allow(addition.line) }
+  claim if result is some(addition) { choices.allow(addition.line()) }
+  claim if result is some(addition) { counts_in_full(addition.line(), need, choices.tables, day) }
 
-  // Moved or not, all of the line counts toward its need on the failing day.
-  claim if result is some(addition) {
-    worth(addition.line, need, choices.tables, day, day) == addition.line.count
-  }
-
-  aircraft = need.on.first_where(kind => choices.preferred.has(kind)) else need.on[0]
-  candidates: [Start] = if need.at_night { choices.at_night } else { choices.untimed }
-  from = need.within.first_day(day)
-  start = try starts.choose_with_spare(candidates, from, day, choices.spare, each => {
-    // Most starts that are too short can be passed over without looking up their line.
-    each.has_room(total(0), choices.free.circuit)
-      and each.has_room(
-        total(@planned(each.line(aircraft, need.of[0], need.count), pending)),
-        choices.free.circuit,
-      )
-  })
-
-  line = start.line(aircraft, need.of[0], need.count)
-  planned = @planned(line, pending)
-  Addition { line: Entry { ..line, count: total(planned) }, added: total(planned) - planned }
+  start = try choices.best_start(need, day, each => each.has_room(need.count, choices.free.circuit))
+  slot = choices.slot(need, start)
+  Addition { slot, count: need.count, added: need.count - @planned(slot, pending) }
 }
 
-// The count that the same line has so far.
-fn Draft.planned(self, line: Entry, pending: [Addition]) -> Int {
-  slot = slot_of(line)
-  if pending.last_where(each => slot_of(each.line) == slot) is some(last) { return last.line.count }
+// A line with just what's `missing`, on top of what's already planned in its slot.
+fn Draft.top_up(
+  self,
+  need: Need,
+  missing: Count,
+  day: Date,
+  choices: Choices,
+  pending: [Addition],
+) -> Addition? {
+  claim if result is some(addition) { choices.allow(addition.line()) }
+  claim if result is some(addition) { counts_in_full(addition.line(), need, choices.tables, day) }
+
+  circuit = choices.free.circuit
+  start = try choices.best_start(need, day, each => {
+    // Most starts that are too short can be passed over without looking up their slot.
+    each.has_room(missing, circuit)
+      and each.has_room(@planned(choices.slot(need, each), pending) + missing, circuit)
+  })
+
+  slot = choices.slot(need, start)
+  Addition { slot, count: @planned(slot, pending) + missing, added: missing }
+}
+
+// Moved or not, all of a line counts toward its need on the failing day.
+spec fn counts_in_full(line: Entry, need: Need, tables: Darkness, day: Date) -> Bool {
+  worth(line, need, tables, day, day) == line.count
+}
+
+// The count that a slot has so far.
+fn Draft.planned(self, slot: Slot, pending: [Addition]) -> Int {
+  if pending.last_where(each => each.slot == slot) is some(last) { return last.count }
   @lines.get(slot)?.count else 0
 }

@@ -1,5 +1,5 @@
 // When and where a planned line may start, and which of those starts it takes.
-import time { Date }
+import time { Date, TimeOfDay }
 import ./availability { Availability }
 import ./clock { ClockTime }
 import ./darkness { Darkness, Window }
@@ -34,21 +34,21 @@ pub fn Start.has_room(self, count: Count, circuit: CircuitMinutes) -> Bool {
   }
 }
 
-// The line as she'd log it.
-pub fn Start.line(self, aircraft: Str, activity: Str, count: Count) -> Entry {
+// All of a line but its count. Lines that share this are the same line.
+pub data Slot { date: Date, time: TimeOfDay?, place: Text, aircraft: Text, activity: Text }
+
+pub fn Start.slot(self, aircraft: Str, activity: Str) -> Slot {
   match self {
-    :untimed(date) => Entry { date, time: none, place: "", aircraft, activity, count }
+    :untimed(date) => Slot { date, time: none, place: "", aircraft, activity }
     :night(place, rest) => {
-      Entry {
-        date: rest.begins.date(),
-        time: rest.begins.time_of_day(),
-        place,
-        aircraft,
-        activity,
-        count,
-      }
+      Slot { date: rest.begins.date(), time: rest.begins.time_of_day(), place, aircraft, activity }
     }
   }
+}
+
+// The line as she'd log it.
+pub fn Slot.line(self, count: Count) -> Entry {
+  Entry { date: @date, time: @time, place: @place, aircraft: @aircraft, activity: @activity, count }
 }
 
 pub spec fn Start.is_open(self, free: Availability, tables: Darkness) -> Bool {

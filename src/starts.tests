@@ -23,7 +23,7 @@ fn nights_from(time_today: Str, away: List<Dates> = []) -> List<Start> {
 
 fn chosen(starts: [Start], from: Str, day: Str, count: Count) -> Text? {
   start = try choose(starts, date(from), date(day), each => each.has_room(count, 10))
-  "{start.begins()} {start.line("skis", "landing", count).place}"
+  "{start.begins()} {start.slot("skis", "landing").line(count).place}"
 }
 
 test "a line takes the latest start with room before the failing day, at the first place" {
