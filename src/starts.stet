@@ -109,11 +109,11 @@ pub fn choose(starts: [Start], from: Date, day: Date, fits: pure fn(Start) -> Bo
     starts.has(start) and fits(start) and from <= start.date() <= day
   }
 
-  on_day = first_before(starts, clock.end_of(day))
-  before_day = first_before(starts, clock.start_of(day))
-  too_old = first_before(starts, clock.start_of(from))
-  if starts[before_day..too_old].first_where(fits) is some(latest) { return latest }
-  starts[on_day..before_day].filter(fits).min_by(start => start.begins())
+  earlier = between(starts, clock.start_of(from), clock.start_of(day))
+  if earlier.first_where(fits) is some(latest) { return latest }
+  between(starts, clock.start_of(day), clock.end_of(day))
+    .filter(fits)
+    .min_by(start => start.begins())
 }
 
 // Chooses a start, and then moves it as many days earlier as it can, up to `spare`, to that date's
@@ -157,14 +157,21 @@ pub fn choose_with_spare(
   earliest = chosen.date().plus_days(-spare) else return chosen
   if earliest < from { return chosen }
 
-  before_chosen = first_before(starts, clock.start_of(chosen.date()))
-  too_early = first_before(starts, clock.start_of(earliest))
-  furthest = starts[before_chosen..too_early].last_where(
-    each => each.place() == chosen.place() and fits(each)
-  ) else return chosen
+  // The first date that will do gives her the most spare days.
+  for number in earliest.day_number()..chosen.date().day_number() {
+    invariant every other in starts {
+      if earliest.day_number() <= other.date().day_number() < number
+          and other.place() == chosen.place() {
+        not fits(other)
+      }
+    }
 
-  on_date = first_before(starts, clock.end_of(furthest.date()))
-  starts[on_date..].first_where(each => each.place() == chosen.place() and fits(each))
+    if last_on(starts, Date.from_day_number(number), chosen.place(), fits) is some(moved) {
+      return moved
+    }
+  }
+
+  chosen
 }
 
 spec fn Start.may_move_to(self, other: Start, from: Date, spare: Int) -> Bool {
@@ -172,6 +179,39 @@ spec fn Start.may_move_to(self, other: Start, from: Date, spare: Int) -> Bool {
   other.place() == @place() and from.day_number() <= day - spare <= other.date().day_number() < day
 }
 
+// The last start that fits on `date` at `place`.
+fn last_on(starts: [Start], date: Date, place: Str, fits: pure fn(Start) -> Bool) -> Start? {
+  proved require is_latest_first(starts)
+
+  claim if result is some(start) {
+    starts.has(start) and start.date() == date and start.place() == place and fits(start)
+  }
+
+  claim every other in starts {
+    if clock.start_of(date) <= other.begins() < clock.end_of(date)
+        and other.place() == place
+        and fits(other) {
+      result is some(start) and start.begins() >= other.begins()
+    }
+  }
+
+  between(starts, clock.start_of(date), clock.end_of(date))
+    .first_where(each => each.place() == place and fits(each))
+}
+
+// The starts from `begins` up to, but not including, `ends`. They're still latest first.
+fn between(starts: [Start], begins: ClockTime, ends: ClockTime) -> [Start] {
+  proved require is_latest_first(starts), begins <= ends
+
+  claim is_latest_first(result)
+  claim every start: Start {
+    result.has(start) == (starts.has(start) and begins <= start.begins() < ends)
+  }
+
+  starts[first_before(starts, ends)..first_before(starts, begins)]
+}
+
+// The position of the first start in the list that's before `moment`.
 fn first_before(starts: [Start], moment: ClockTime) -> Int {
   proved require is_latest_first(starts)
 
