@@ -439,7 +439,7 @@ test "flying the practice is enough, with no lapse unless she's warned of one" (
     for tasks in plan.choices {
       flights = pilot.fly_all(edit rng, tasks, log, pace) else continue
       later = pilot.at((target + 1) * day_length, flights)
-      is_unbroken = plan.standing is :current(_) and plan.may_lapse_after(tasks) is none
+      is_unbroken = plan.standing is :current(_) and practice.may_lapse_after(tasks) is none
       for day in (if is_unbroken { pilot.today } else { target })..=target {
         expect later.obeys(pilot.laws[at], day)
       }

@@ -16,7 +16,9 @@ pub data Task {
   missing: Count,
   from: Date,
   deadline: ClockTime,
-  own_day: Date? = none,  // If its rule is current, it may lapse after this day without the task.
+  // If its rule is current, putting the task off through this day causes no lapse. In `to_keep`
+  // that's the last such day, but in `before` it's just the rule's last day.
+  can_wait_through: Date? = none,
 }
 
 // It's empty if anything flown by the deadline would be too old on the day that it's wanted for.
@@ -31,8 +33,9 @@ pub fn Task.span(self) -> Window {
 // Doing all the tasks of any one of `choices` meets `rule` on `target`.
 pub data Practice { rule: Rule, standing: Standing, target: Date, choices: List<List<Task>> }
 
-// The earliest own day among the tasks in `choice` that would be too old if flown by theirs.
-pub fn Practice.may_lapse_after(self, choice: [Task]) -> Date? {
+// Some tasks can't wait until they'd count on the target. This is the last day through which all of
+// those in `choice` can wait, or none if it has no such task.
+pub fn may_lapse_after(choice: [Task]) -> Date? {
   claim if result is some(day) {
     any task in choice { task.missed_day() == day }
   }
@@ -45,12 +48,12 @@ pub fn Practice.may_lapse_after(self, choice: [Task]) -> Date? {
 }
 
 fn Task.missed_day(self) -> Date? {
-  if @own_day is some(day) and day < @from { day } else { none }
+  if @can_wait_through is some(day) and day < @from { day } else { none }
 }
 
 // The practice that keeps a rule met through `through`, or none if it needs none. By default that's
-// the first day on which it would fail. Each task is due by its own day, if what's flown that early
-// would still count.
+// the first day on which it would fail. Each task is due by the last day through which it can wait,
+// if what's flown that early would still count.
 pub fn to_keep(log: Logbook, rule: Rule, today: Date, through: Date? = none) -> Practice? {
   require (through else today) >= today
 
@@ -77,7 +80,7 @@ pub fn to_keep(log: Logbook, rule: Rule, today: Date, through: Date? = none) -> 
 
   claim if result is some(plan) {
     every choice in plan.choices {
-      is_the_warning(plan.may_lapse_after(choice), log, rule, choice, today)
+      is_the_warning(may_lapse_after(choice), log, rule, choice, today)
     }
   }
 
@@ -93,31 +96,32 @@ pub fn to_keep(log: Logbook, rule: Rule, today: Date, through: Date? = none) -> 
   if standing.covers(target) { return none }
 
   choices = rule.any_of.map(way => tasks(log, way, today, target, (need, missing, from) => {
-    own_day = own_day_of(need, standing, log, today)
-    due = if own_day is some(day) and from <= day { day } else { target }
-    Task { need, missing, from, deadline: clock.end_of(due), own_day }
+    can_wait_through = last_day_to_wait(need, standing, log, today)
+    due = if can_wait_through is some(day) and from <= day { day } else { target }
+    Task { need, missing, from, deadline: clock.end_of(due), can_wait_through }
   }))
 
   plan = Practice { rule, standing, target, choices }
   prove every choice in plan.choices {
-    is_the_warning(plan.may_lapse_after(choice), log, rule, choice, today)
+    is_the_warning(may_lapse_after(choice), log, rule, choice, today)
   } by {
-    own_days_give_the_warning(log, plan, choice, today)
+    waits_give_the_warning(log, plan, choice, today)
   }
 
   plan
 }
 
-proof fn own_days_give_the_warning(log: Logbook, plan: Practice, choice: [Task], today: Date) {
+proof fn waits_give_the_warning(log: Logbook, plan: Practice, choice: [Task], today: Date) {
   require every task in choice {
-    today <= task.from and today <= (task.own_day else today) and every day: Date {
+    today <= task.from and today <= (task.can_wait_through else today) and every day: Date {
       if day >= today {
-        can_wait(log, plan.rule, task, today, day) == (task.own_day is some(last) and day <= last)
+        can_wait(log, plan.rule, task, today, day)
+          == (task.can_wait_through is some(last) and day <= last)
       }
     }
   }
 
-  claim is_the_warning(plan.may_lapse_after(choice), log, plan.rule, choice, today)
+  claim is_the_warning(may_lapse_after(choice), log, plan.rule, choice, today)
 }
 
 // The practice, all of it before `deadline`, that meets a rule from then through `target`.
@@ -139,7 +143,7 @@ pub fn before(
   // A trip's warning goes by the rule's last day, however long a task's need is met.
   standing = currency.of_rule(log, rule, today)
   choices = rule.any_of.map(way => tasks(log, way, today, target, (need, missing, from) => {
-    Task { need, missing, from, deadline, own_day: standing.current_through() }
+    Task { need, missing, from, deadline, can_wait_through: standing.current_through() }
   }))
 
   Practice { rule, standing, target, choices }
@@ -150,7 +154,7 @@ fn first_failing_day(standing: Standing, today: Date) -> Date? {
 }
 
 // The later of a current rule's last day, and the last day on which the logbook meets `need`.
-fn own_day_of(need: Need, standing: Standing, log: Logbook, today: Date) -> Date? {
+fn last_day_to_wait(need: Need, standing: Standing, log: Logbook, today: Date) -> Date? {
   rule_ends = try standing.current_through()
   if log.lasts_until(need, today) is some(need_ends) {
     max(rule_ends, need_ends)

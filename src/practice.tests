@@ -46,7 +46,7 @@ test "each way to meet a rule is a choice, without the needs that are met" {
   ]
 }
 
-test "a need that's still met gives a lapsed rule's task no day of its own" {
+test "a need that's still met doesn't bring forward a lapsed rule's task" {
   entries = [flown("2027-03-02", "", "skis", "hold")]
   expect plan("Instrument experience", entries, "2027-04-01", "2027-10-15")[0]
     == ["6 approach 2027-04-01 2027-10-16 00:00", "1 hold 2027-04-01 2027-10-16 00:00"]

@@ -116,7 +116,7 @@ test "a check that ends the rule in June doesn't make August's landings due then
   })
 }
 
-test "a lapse is warned of only for tasks that can't be flown by their own days" with scenarios {
+test "a lapse is warned of only for tasks that can't wait until they'd count" with scenarios {
   with_example(() => {
     ways: List<List<Text>> = [
       [need(1, "check", "6 calendar months")],

@@ -52,7 +52,7 @@ pub proof fn practice_keeps_its_rule(
       and is_flown(choice, flights, log.darkness)
       and today <= day <= plan.target
       and (day == plan.target
-        or is_met(log, rule, today, today) and plan.may_lapse_after(choice) is none) {
+        or is_met(log, rule, today, today) and practice.may_lapse_after(choice) is none) {
     is_met(later, rule, day, day)
   }
 
@@ -62,7 +62,7 @@ pub proof fn practice_keeps_its_rule(
   if is_met(log, rule, today, day) {
     flying_keeps_what_was_met(log, rule, today, flights, later, day, day)
   } else if day == plan.target
-      or is_met(log, rule, today, today) and plan.may_lapse_after(choice) is none {
+      or is_met(log, rule, today, today) and practice.may_lapse_after(choice) is none {
     flying_a_choice_meets_its_rule(log, plan, today, at, flights, later, day, day)
   }
 }

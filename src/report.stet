@@ -85,7 +85,7 @@ fn describe_practice(plan: Practice, log: Logbook, free: Availability) -> Text {
   for at, tasks in plan.choices {
     if at > 0 { text.add("  or else:\n") }
     text.add(describe_tasks(tasks, log, free))
-    if plan.may_lapse_after(tasks) is some(last_day) {
+    if practice.may_lapse_after(tasks) is some(last_day) {
       text.add("    It may lapse in between, since what's flown by {last_day} would be too old.\n")
     }
   }

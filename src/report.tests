@@ -178,14 +178,14 @@ fn practice_lines(
       from = max(pilot.today, demand.first_day(target))
 
       // A trip's warning goes by the rule's last day alone.
-      var own_day = lapse - 1
-      while is_current and departs is none and pilot.credit(demand, own_day + 1) >= demand.count {
-        own_day += 1
+      var last_wait = lapse - 1
+      while is_current and departs is none and pilot.credit(demand, last_wait + 1) >= demand.count {
+        last_wait += 1
       }
 
-      too_late = if from <= own_day { own_day + 1 } else { target + 1 }
+      too_late = if from <= last_wait { last_wait + 1 } else { target + 1 }
       span = Stretch { begins: from * day_length, ends: departs else (too_late * day_length) }
-      if is_current and own_day < from { missed_days.push(own_day) }
+      if is_current and last_wait < from { missed_days.push(last_wait) }
 
       // Tasks in a row that have the same nights share one list of them.
       offers: List<Text> = if demand.at_night {
