@@ -8,7 +8,7 @@ date,time,place,aircraft,activity,count,remarks
 2027-02-11,,Fairbanks,simulator,hold,1,
 2027-04-04,23:10,Bettles,skis,takeoff,3,night circuits
 2027-04-04,23:40,Bettles,skis,landing,3,
-2027-04-20,23:20,Bettles,skis,takeoff,1,too early to be night
+2027-04-20,23:20,Bettles,skis,takeoff,1,just after night began
 2027-04-21,00:10,Wild Lake,skis,landing,1,
 2027-05-08,,Fairbanks,wheels,takeoff,4,
 2027-05-08,,Fairbanks,wheels,landing,4,

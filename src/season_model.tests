@@ -1,5 +1,5 @@
-// A slow model of `plan`, from the tickets' words. It tries each minute of darkness, and counts her
-// flights again for every question.
+// A slow model of `plan`, from the rules in README.md and NOTES.md. It tries each minute of
+// darkness, and counts her flights again for every question.
 import random { Rng }
 import ./calendar { Dates }
 import ./clock
