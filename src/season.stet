@@ -117,6 +117,9 @@ fn Request.chooses(self, rule: Rule) -> Bool {
 fn Request.availability(self) -> Availability {
   require @today <= @through
 
+  // The claim on `plan` measures a line by this, so it mustn't be shorter than her own circuit.
+  claim result.circuit == @circuit
+
   Availability {
     today: @today,
     time_today: @now,
