@@ -158,6 +158,8 @@ pub fn choose_with_spare(
   if earliest < from { return chosen }
 
   // The first date that will do gives her the most spare days.
+  nearby = between(starts, clock.start_of(earliest), clock.start_of(chosen.date()))
+  if nearby.is_empty() { return chosen }
   for number in earliest.day_number()..chosen.date().day_number() {
     invariant every other in starts {
       if earliest.day_number() <= other.date().day_number() < number
@@ -166,7 +168,7 @@ pub fn choose_with_spare(
       }
     }
 
-    if last_on(starts, Date.from_day_number(number), chosen.place(), fits) is some(moved) {
+    if last_on(nearby, Date.from_day_number(number), chosen.place(), fits) is some(moved) {
       return moved
     }
   }
