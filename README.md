@@ -1,22 +1,50 @@
 # Pilot Currency Calendar
 
-Reads a pilot's logbook against her recent-experience rules. It shows when each privilege lapses,
-whether a planned trip is covered, what practice she needs, and the last nights that are dark
-enough for it. It also plans a whole season's flying. It's a library, with a small command.
+A pilot may carry passengers, or fly at night or on instruments, only if she has done enough recent
+flying. This program reads her logbook against those rules. It shows when each privilege lapses, what
+practice she needs, and whether a trip is covered, and it can plan a whole season's flying. It's made for
+the far north, where summer has almost no darkness, so it also finds the last nights that are dark enough
+for night practice. It's a library, with a small command.
 
 The files in example/ are made up, and their rules and darkness times aren't fit to fly by.
 
-## Run it
+## See when your privileges lapse
 
-Build it with `stet build -o out/currency`. Then:
+Build the command, and give it the folder that has your rules, logbook and darkness tables:
 
+    stet build -o out/currency
     out/currency example calendar --today 2027-05-15
-    out/currency example practice --today 2027-05-15 --through 2027-08-20 --at Bettles
-    out/currency example trip example/trip.csv --today 2027-05-15
-    out/currency example plan --today 2027-05-15 --through 2027-09-30 --at Bettles \
-      --for wheels,passengers,night
 
-The second asks how to stay current across the summer. Part of its answer is:
+It prints this:
+
+    Privilege                        On 2027-05-15               Held back by
+    wheels                           current through 2027-09-30  Flight review (FAA)
+    wheels with passengers           current through 2027-08-06  Landplane landings (FAA)
+    wheels with passengers at night  current through 2027-07-03  Landplane night landings (FAA)
+    wheels on instruments            current through 2027-05-31  Instrument experience (FAA)
+    floats                           current through 2027-09-30  Flight review (FAA)
+    floats with passengers           current through 2027-06-28  Water landings (insurer)
+    floats with passengers at night  NEVER HELD                  Seaplane night landings (FAA)
+    floats on instruments            current through 2027-05-31  Instrument experience (FAA)
+    skis                             current through 2027-09-30  Flight review (FAA)
+    skis with passengers             current through 2027-08-06  Landplane landings (FAA)
+    skis with passengers at night    current through 2027-07-03  Landplane night landings (FAA)
+    skis on instruments              current through 2027-05-31  Instrument experience (FAA)
+
+    Not counted as night: 1 entry with a time but no darkness table (latest: 2027-04-21 Wild Lake).
+
+A *privilege* is an aircraft kind with the conditions that one of its rules names. It needs every rule for
+that kind whose conditions it has, whether the regulator's or the insurer's. It holds through the day
+that's shown, and without more flying it fails on the next. The last column names the rules that end it,
+or that keep it from holding now.
+
+## Find the practice that you need
+
+This asks how to stay current across the summer, by flying at Bettles:
+
+    out/currency example practice --today 2027-05-15 --through 2027-08-20 --at Bettles
+
+It lists each rule that needs practice, most urgent first. Here is one of them:
 
     Landplane night landings (FAA): current through 2027-07-03
       To meet it on 2027-08-20:
@@ -27,11 +55,42 @@ The second asks how to stay current across the summer. Part of its answer is:
             2027-05-25 01:41 to 2027-05-25 02:24, which counts through 2027-08-23
             2027-05-26 01:47 to 2027-05-26 02:19, which counts through 2027-08-24
 
+The date to meet the rule on is the *target*. Without `--through`, it's the day on which the rule would
+lapse, or today if it isn't met now. A *need* is one thing that a rule asks for, such as three night
+landings within 90 days. Each line like `3 x landing` is a *task*, which is what a need will lack on the
+target.
+
+A task is due by the last day that it can wait. That's the rule's last day, or the last day on which your
+logbook meets the task's own need, whichever is later. If flying that early would be too old on the target,
+the task is due by the target, and you're warned that the rule may lapse in between. If the rule isn't
+met now, its tasks are due by the target, with no warning.
+
 If a task is only part of a need's count, the flying in the logbook may lapse first. The night's line then
 ends with the last day on which the two together meet the need, as in `, but is enough only through
 2027-07-04`. That date is the need's alone, and the rule's other needs may end sooner.
 
-The last plans the flying that keeps her current on every day through September:
+## Check a trip
+
+    out/currency example trip example/trip.csv --today 2027-05-15
+
+It judges each leg, and then lists any practice that the trip needs. Its answer begins like this:
+
+    Leg 1: Fairbanks 2027-08-05 14:00 to Bettles 2027-08-05 15:30
+      wheels with passengers: covered
+    Leg 2: Bettles 2027-08-05 22:30 to Fairbanks 2027-08-06 00:10
+      wheels with passengers at night: NOT COVERED
+      Landplane night landings (FAA): current through 2027-07-03
+
+    The trip is NOT COVERED. It needs this practice:
+
+## Plan a season
+
+This plans the flying that keeps you current for passengers at night on every day through September:
+
+    out/currency example plan --today 2027-05-15 --through 2027-09-30 --at Bettles \
+      --for wheels,passengers,night
+
+Each *line* of the plan is an entry that you'd fly and then log:
 
     Plan from 2027-05-15 through 2027-09-30
     2027-05-26 01:47 at Bettles: 3 x takeoff on wheels
@@ -41,26 +100,38 @@ The last plans the flying that keeps her current on every day through September:
     No gaps.
     The first date missing from the table for Bettles is 2027-09-01.
 
-A plan may run up to 1,000 days past today. A `GAP` line gives the days on which a rule still fails.
-`--for` is an aircraft kind and then any conditions, and without it every rule is planned.
+A plan may run up to 1,000 days past today. A *gap* is a run of days on which a rule still fails, and is
+shown as `GAP`. `--for` is an aircraft kind and then any conditions, and without it every rule is planned.
 `--away 2027-06-20..2027-07-04` dates no flying on those days, ends included. Both may be repeated.
 Planned flying counts for the other commands only once it's in the logbook.
 
-Each line is on the last day that will do. To leave room for weather, add `--spare 5`, and each is
-dated five days earlier. It takes 0 through 30, and is 0 by default. Earlier flying lapses sooner, so
-spare days may mean more outings. If the earlier date has gone, is a day away, or has too little darkness
-at the line's place, the line moves by as many days as it can. It stays where it was if there's no such
-date, or if all five days would make it too old to count.
+A line is added for a *failing day*, which is a day on which a rule would fail without it. Its *start* is
+when you begin it: a date, and for night flying also a place and a time. A line takes the latest start
+before its failing day that would still count on that day. If there's none, it takes the earliest on the
+day itself.
 
-Without `--today` it's the machine's date. Darkness is offered from `--now HH:MM` on, which is the
-time today on the files' clock. Without it, that's noon if `--today` is given, and otherwise the
-machine's local time. `--circuit MINUTES` says how long a night takeoff and landing takes (10 by
-default), and without `--at` every place that has a table is listed. The exit code is 1 if a trip
-isn't covered or a plan has a gap, 2 for bad input and 3 if the output was lost.
+To leave room for weather, add `--spare 5`, and each line is dated five days earlier. It takes 0 through
+30, and is 0 by default. Earlier flying lapses sooner, so spare days may mean more outings. If the earlier
+date has gone, is one when you're away, or has too little darkness at the line's place, the line moves by
+as many days as it can. It stays where it was if there's no such date, or if all five days would make it
+too old to count, even though fewer wouldn't.
+
+## Options and exit codes
+
+- `--today DATE` sets the date. Without it, the date is the machine's.
+- `--now HH:MM` is the time today on the files' clock, and darkness is offered from then on. Without it,
+  the time is noon if `--today` is given, and otherwise the machine's local time.
+- `--at PLACE` says where to look for darkness, and may be repeated. Without it, every place that has a
+  table is searched.
+- `--circuit MINUTES` says how long a *circuit*, one night takeoff and landing, takes. It's 10 by default.
+
+The exit code is 1 if a trip isn't covered or a plan has a gap, 2 for bad input and 3 if the output was
+lost.
 
 ## The files
 
-The folder holds the first three. All of their times have to be on the same clock.
+Your folder holds the first three of these files, and a trip's file is named on the command line. All of
+their times have to be on the same clock.
 
 - **rules.json** lists the `aircraft` kinds and `activities` that may be named, and the `rules`. A
   rule governs flights in its `aircraft` that have everything in `when`: `passengers`, `night` or
@@ -70,8 +141,8 @@ The folder holds the first three. All of their times have to be on the same cloc
 - **logbook.csv** has `date,time,place,aircraft,activity,count`. Only night flying needs a time and
   a place.
 - **darkness.csv** has `place,date,begins,ends`, with a row for the night that follows the evening of
-  each date, as in `Bettles,2027-05-25,2027-05-26 01:47,2027-05-26 02:19`. Leave both times empty if
-  it never gets dark.
+  each date, as in `Bettles,2027-05-25,2027-05-26 01:47,2027-05-26 02:19`. The time from `begins` to
+  `ends` is that night's *window*. Leave both times empty if it never gets dark.
 - **A trip** has `aircraft,from,departs,to,arrives,passengers,instruments`, with a row for each leg.
   The last two are `yes` or `no`.
 
@@ -81,41 +152,40 @@ file's own line numbers. A logbook or darkness file may be blank, or have only i
 
 ## Limits
 
-- A night has room for each task by itself, not for all of them. So two tasks that can't share
-  circuits, such as landings on wheels and on skis, may need two nights.
+**Your rules and files**
+
+- Rules can't say that only a check mends a long lapse.
 - An entry's time stands for its whole count, so don't put day and night flying in one row.
+- Only `calendar` says that an entry wasn't counted.
 - Each row of a CSV file must be on one line, the header too. So even an honest remark of several lines
   is refused, since it can't be told from ditto marks (") that hide a row.
-- Rules can't say that only a check mends a long lapse.
+- Below the header, a row of only spaces or commas is refused unless it has the header's number of cells.
+  An empty line is skipped.
 - A window across a clock change is measured as written, so it may be an hour out.
 - If your files aren't on the machine's clock, you must give `--today` and `--now`.
+- `--now` limits only darkness, so day flying may be planned for a day that's nearly over.
+- `calendar` is slow on decades of flying that always falls just short of a rule.
+
+**Practice and trips**
+
+- A task is never spread over two nights.
+- A night has room for each task by itself, not for all of them. So two tasks that can't share
+  circuits, such as landings on wheels and on skis, may need two nights.
+- A trip gets one outing for each rule, so a trip that outlasts a rule's period may get none that you can
+  fly.
+
+**Plans**
+
 - On a planned line's date, its rule may be met only once the line is flown.
 - A window has room for each planned line by itself, not for all the lines that start in it.
 - A plan doesn't consider travel between places.
 - A plan doesn't mark the lines that got fewer spare days than were asked for, or none.
 - Where nights have room for only part of a line, spare days can open a gap. Try it without them too.
 
-## The library
-
-Add it to your project with `stet add THIS_FOLDER/src pilot/currency`. Then import `pilot/currency`,
-and its other modules by names such as `pilot/currency/trip`. It reads no file and no clock.
-test/library.sh has a small program that uses all of these:
-
-| Call | Gives |
-|-|-|
-| `Rulebook.parse(json)` | the rules |
-| `Logbook.new(sheets.read_logbook(csv, book), sheets.read_darkness(csv))` | the logbook, with its tables |
-| `currency.of_privilege(log, book, privilege, today)` | the last day of a privilege, such as one of `book.privileges()` |
-| `trip.review(log, book, legs, today)` | whether each leg is covered |
-| `practice.to_keep(log, rule, today, through)` | the tasks that meet a rule |
-| `nights.outlook(log.darkness, place, today, task, minutes, time_today)` | the nights that have room for a task, from that `TimeOfDay` on (noon if it's left out) |
-| `outlook.last_offers(log, today, task)` | the last three of those nights, each with its `counts_through` and `enough_through` dates |
-| `season.plan(log, book, season.Request { today, through, places, circuit })` | a season's lines, gaps and missing rows. A request may also have `now`, `privileges`, `away` and `spare`, and `log.darkness.places()` gives every place |
-
 ## What's proved
 
-These hold for any logbook, rules, tables and trip, once they've been read. That every row of a file is
-read is only tested.
+The compiler proves each of the following. They hold for any logbook, rules, tables and trip, once they've
+been read. That every row of a file is read is only tested.
 
 **Privileges**
 
@@ -197,9 +267,12 @@ Nothing proves that there's time or darkness in which to fly the practice, or al
 together.
 
 The proofs take dates and times of day from Stet's `time`, and cover turning them into minutes. They
-stop at the library's answers. Those about flying the practice or a plan are in src/proved.stet.
+stop at the library's answers. Those about flying the practice or a plan are in src/proved.stet, and the
+others are beside the code that they're about.
 
 ## What's only tested
+
+Tests check these jobs, but nothing proves them:
 
 - Reading the files and the arguments, finding today's date and time, and the exit codes.
 - Listing the privileges, and "Held back by".
@@ -211,12 +284,36 @@ stop at the library's answers. Those about flying the practice or a plan are in 
 - That a line keeps its count when it moves for spare days.
 - The notes about a leg that lacks a darkness table, and entries that weren't counted.
 
+The command is run on a simulated machine in src/main.tests, src/practice_command.tests,
+src/trip_command.tests and src/plan_command.tests. To run all the checks, use `stet prove --thorough` and
+then `stet test --thorough --scripts`.
+
 Standings, trips and each line of the three reports are compared with a slow model on random pilots,
 in src/model.tests and src/report.tests. Their times cluster at dusk, dawn and midnight, their
-tables have gaps, and their trips have up to four legs. They also fly the practice that they're
+tables lack rows, and their trips have up to four legs. They also fly the practice that they're
 given. Files with stray quotes, missing columns or blank rows are drawn in src/sheets.tests.
 test/scale.sh runs each command on 200,000 entries, with a plan for 1,000 days. Plans are compared with a
 slow model of their own, with and without spare days, and flown, in src/season_model.tests.
+
+## The library
+
+Add it to your project with `stet add THIS_FOLDER/src pilot/currency`. Then import `pilot/currency`,
+and its other modules by names such as `pilot/currency/trip`. It reads no file and no clock.
+test/library.sh has a small program that uses all of these:
+
+| Call | Gives |
+|-|-|
+| `Rulebook.parse(json)` | the rules |
+| `Logbook.new(sheets.read_logbook(csv, book), sheets.read_darkness(csv))` | the logbook, with its tables |
+| `currency.of_privilege(log, book, privilege, today)` | the last day of a privilege, such as one of `book.privileges()` |
+| `trip.review(log, book, legs, today)` | whether each leg is covered |
+| `practice.to_keep(log, rule, today, through)` | the tasks that meet a rule |
+| `nights.outlook(log.darkness, place, today, task, minutes, time_today)` | the nights that have room for a task, from that `TimeOfDay` on (noon if it's left out) |
+| `outlook.last_offers(log, today, task)` | the last three of those nights, each with its `counts_through` and `enough_through` dates |
+| `season.plan(log, book, season.Request { today, through, places, circuit })` | a season's lines, gaps and missing rows. A request may also have `now`, `privileges`, `away` and `spare`, and `log.darkness.places()` gives every place |
+
+`currency.of_privilege` gives a `Standing`. `Standing.covers` is only for today or later, and nothing checks
+that: a current standing says yes to any past day.
 
 ## What's checked at run time
 
